@@ -48,18 +48,24 @@ pub spec fn is_chain(visits: [Visit], flier: Species) -> Bool {
     and every i in 1..visits.size { follows(visits[i], visits[i - 1]) }
 }
 
-// Who is on a perch once these visits are over.
-pub spec fn sitter_after(seats: Seats, visits: [Visit], perch: Perch) -> Species? {
-  last = visits.last() else return seats[Int(perch)]
-  if last.perch == perch and last.outcome is not :turned_away(_) { return last.visitor }
-  sitter_after(seats, visits[..visits.size - 1], perch)
+// The seats once these visits are over.
+pub spec fn seats_after(seats: [Species?], visits: [Visit]) -> [Species?] {
+  require seats.size == perch_count
+  claim result.size == perch_count
+
+  last = visits.last() else return seats
+  before = seats_after(seats, visits[..visits.size - 1])
+  if last.outcome is :turned_away(_) { return before }
+  before.with_item_at(Int(last.perch), last.visitor)
 }
 
 // Each of these visits found on its perch the butterfly that was really there.
-pub spec fn is_truthful(seats: Seats, visits: [Visit]) -> Bool {
+pub spec fn is_truthful(seats: [Species?], visits: [Visit]) -> Bool {
+  require seats.size == perch_count
+
   last = visits.last() else return true
   earlier = visits[..visits.size - 1]
-  found = sitter_after(seats, earlier, last.perch)
+  found = seats_after(seats, earlier)[Int(last.perch)]
   is_truthful(seats, earlier) and match last.outcome {
     :lands => found is none
     :bumps(sitter) | :turned_away(sitter) => found == sitter
@@ -95,7 +101,7 @@ pub fn settle(edit seats: Seats, flier: Species) -> List<Visit> {
   claim terminates
   claim is_chain(result, flier)
   claim is_truthful(old seats, result)
-  claim every place: Perch { seats[Int(place)] == sitter_after(old seats, result, place) }
+  claim seats[..] == seats_after(old seats, result)
   claim every place: Perch { boldness_on(seats, place) >= boldness_on(old seats, place) }
   claim seats.count(seat => seat is none) == (old seats).count(seat => seat is none) - 1
   claim every kind: Species {
@@ -109,7 +115,7 @@ pub fn settle(edit seats: Seats, flier: Species) -> List<Visit> {
     invariant seats[Int(Perch.left_eye)] is none or seats[Int(Perch.right_eye)] is none
     invariant seeker.favorites().has(perch) or seats[Int(perch)] is none
     invariant is_truthful(old seats, visits)
-    invariant every place: Perch { seats[Int(place)] == sitter_after(old seats, visits, place) }
+    invariant seats[..] == seats_after(old seats, visits)
     invariant every i in 1..visits.size { follows(visits[i], visits[i - 1]) }
     invariant match visits.last() {
       none => seeker == flier and perch == flier.favorite_eye()

@@ -13,13 +13,14 @@ pub table Perch | title: Str {
 
 pub fn Perch.is_eye(self) -> Bool { self is :left_eye | :right_eye }
 
-pub table Species | title: Str   | color_name: Str | boldness: Int {
-  white           | "White"      | "white"         | 1
-  sulphur         | "Sulphur"    | "yellow"        | 2
-  purplewing      | "Purplewing" | "purple"        | 3
-  malachite       | "Malachite"  | "green"         | 4
-  julia           | "Julia"      | "orange"        | 5
-  morpho          | "Morpho"     | "blue"          | 6
+// A species' letter is the first of its color, and is used to write crowns down.
+pub table Species | title: Str   | color_name: Str | letter: u8 | boldness: Int {
+  white           | "White"      | "white"         | 'W'        | 1
+  sulphur         | "Sulphur"    | "yellow"        | 'Y'        | 2
+  purplewing      | "Purplewing" | "purple"        | 'P'        | 3
+  malachite       | "Malachite"  | "green"         | 'G'        | 4
+  julia           | "Julia"      | "orange"        | 'O'        | 5
+  morpho          | "Morpho"     | "blue"          | 'B'        | 6
 }
 
 pub const favorite_count = 6

@@ -1,0 +1,148 @@
+// Where every butterfly is between blinks, and what a blink does to them.
+import ./scramble { Seats, Visit, is_chain, is_truthful, perch_count, seats_after, settle }
+import ./species { Perch, Species }
+
+// The butterfly on each perch, in the order of `Perch`. Between blinks, every perch has just one.
+pub type Crown = [Species; perch_count]
+
+// The fliers, in the order in which they pass the turtle's nose. The first follows the last.
+pub type Flock = List<Species> where it.size >= 2
+
+pub data Riverbank { crown: Crown, flock: Flock }
+
+// What a blink set off, and how it left the riverbank. Each of the two fliers starts a chain.
+pub data Blink { first_chain: List<Visit>, second_chain: List<Visit>, after: Riverbank }
+
+pub fn Riverbank.sitter(self, perch: Perch) -> Species { @crown[Int(perch)] }
+
+// The place in the flock that's just behind this one.
+pub fn Riverbank.behind(self, place: Size) -> Size {
+  if place < @flock.size - 1 { place + 1 } else { 0 }
+}
+
+// How many of this kind there are, perched or flying.
+pub spec fn Riverbank.census(self, kind: Species) -> Int {
+  @crown.count(sitter => sitter == kind) + @flock.count(flier => flier == kind)
+}
+
+// No butterfly has come, gone or changed its kind.
+pub spec fn has_same_butterflies(later: Riverbank, earlier: Riverbank) -> Bool {
+  later.flock.size == earlier.flock.size
+    and every kind: Species { later.census(kind) == earlier.census(kind) }
+}
+
+// Above the eyes, no perch has gone to a shyer butterfly.
+pub spec fn is_as_bold(later: Riverbank, earlier: Riverbank) -> Bool {
+  every perch: Perch {
+    perch.is_eye() or later.sitter(perch).boldness >= earlier.sitter(perch).boldness
+  }
+}
+
+// Blinks while the closest fliers are the one at `leader` and the one behind it. They swap places
+// with the drinkers at the eyes, and then scramble for perches, the leader first.
+pub fn Riverbank.blink(self, leader: Size) -> Blink {
+  require leader < @flock.size
+  spec opened = with_eyes_open(@crown)
+  spec halfway = seats_after(opened, result.first_chain)
+  claim never panics
+  claim terminates
+  claim has_same_butterflies(result.after, self)
+  claim is_as_bold(result.after, self)
+  claim is_chain(result.first_chain, @flock[leader]) and is_truthful(opened, result.first_chain)
+  claim is_chain(result.second_chain, @flock[@behind(leader)])
+    and is_truthful(halfway, result.second_chain)
+  claim every at, sitter in result.after.crown {
+    seats_after(halfway, result.second_chain)[at] == sitter
+  }
+
+  claim result.after.flock[leader] == @sitter(:left_eye)
+  claim result.after.flock[@behind(leader)] == @sitter(:right_eye)
+  claim every place, flier in @flock {
+    place == leader or place == @behind(leader) or result.after.flock[place] == flier
+  }
+
+  var seats = with_eyes_open(@crown)
+  first_chain = settle(edit seats, @flock[leader])
+  second_chain = settle(edit seats, @flock[@behind(leader)])
+  after = Riverbank { crown: filled(seats), flock: @flock_with_drinkers(leader) }
+  Blink { first_chain, second_chain, after }
+}
+
+fn Riverbank.flock_with_drinkers(self, leader: Size) -> Flock {
+  require leader < @flock.size
+  claim result.size == @flock.size
+  claim result[leader] == @sitter(:left_eye) and result[@behind(leader)] == @sitter(:right_eye)
+  claim every place, flier in @flock {
+    place == leader or place == @behind(leader) or result[place] == flier
+  }
+
+  claim every kind: Species {
+    result.count(flier => flier == kind)
+        + Int(@flock[leader] == kind)
+        + Int(@flock[@behind(leader)] == kind)
+      == @flock.count(flier => flier == kind)
+        + Int(@sitter(:left_eye) == kind)
+        + Int(@sitter(:right_eye) == kind)
+  }
+
+  var flock = @flock
+  flock[leader] = @sitter(:left_eye)
+  flock[@behind(leader)] = @sitter(:right_eye)
+  flock
+}
+
+fn with_eyes_open(crown: Crown) -> Seats {
+  claim every kind: Species {
+    result.count(seat => seat == kind) + Int(crown[0] == kind) + Int(crown[6] == kind)
+      == crown.count(sitter => sitter == kind)
+  }
+
+  [none, crown[1], crown[2], crown[3], crown[4], crown[5], none]
+}
+
+fn filled(seats: Seats) -> Crown {
+  proved require seats.count(seat => seat is none) == 0
+  claim every at, seat in seats { seat == result[at] }
+  claim every kind: Species {
+    result.count(sitter => sitter == kind) == seats.count(seat => seat == kind)
+  }
+
+  var crown: Crown = [:white; perch_count]
+  for at, seat in seats {
+    crown[at] = seat else panic("two fliers always fill two openings")
+  }
+
+  crown
+}
+
+// A blink is known by its leader's place, so a route is a list of those.
+pub fn Riverbank.can_follow(self, route: [Size]) -> Bool {
+  route.all(leader => leader < @flock.size)
+}
+
+// The riverbank after each blink of the route in turn.
+pub fn Riverbank.after(self, route: [Size]) -> Riverbank {
+  require @can_follow(route)
+  claim has_same_butterflies(result, self)
+  claim is_as_bold(result, self)
+
+  last = route.last() else return copy self
+  @after(route[..route.size - 1]).blink(last).after
+}
+
+// Reads a riverbank that's written as a letter for each butterfly, such as "YWWWWWO" and "BGOP".
+pub fn Riverbank.spelled(crown: Str, flock: Str) -> Riverbank {
+  Riverbank { crown: spelled_crown(crown), flock: spelled(flock) }
+}
+
+pub fn spelled_crown(letters: Str) -> Crown {
+  [a, b, c, d, e, f, g] = spelled(letters) else panic("a crown has seven perches")
+  [a, b, c, d, e, f, g]
+}
+
+fn spelled(letters: Str) -> List<Species> {
+  letters.bytes.map(
+    letter => Species.all.first_where(kind => kind.letter == letter)
+      else panic("no species has that letter")
+  )
+}
