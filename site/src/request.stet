@@ -1,0 +1,35 @@
+// A crown that the player is asked for.
+import ./riverbank { Crown, Riverbank }
+import ./species { Perch }
+
+pub type Request {
+  pub readonly start: Riverbank,
+  pub readonly route: List<Size>,
+  pub readonly wanted: Crown,
+}
+  // Every requested crown comes from a sequence of blinks that has been played.
+  claim @start.can_follow(@route) and @start.after(@route).crown == @wanted
+
+// Plays the route, and asks for whatever crown comes of it. There's no other way to make a request.
+pub fn Request.new(take start: Riverbank, take route: List<Size>) -> Request {
+  require start.can_follow(route)
+
+  wanted = start.after(route).crown
+  Request { start, route, wanted }
+}
+
+// How many blinks the page itself needed.
+pub fn Request.par(self) -> Size { @route.size }
+
+// A perch above the eyes whose butterfly is bolder than the one that's wanted there.
+pub fn spoiled_perch(bank: Riverbank, wanted: Crown) -> Perch? {
+  Perch.all.first_where(
+    perch => not perch.is_eye() and bank.sitter(perch).boldness > wanted[Int(perch)].boldness
+  )
+}
+
+// Nobody is told to give up on a spoiled perch while the crown could still be made.
+pub proof fn spoiled_is_hopeless(bank: Riverbank, wanted: Crown, route: [Size]) {
+  require bank.can_follow(route)
+  claim if spoiled_perch(bank, wanted) is not none { bank.after(route).crown != wanted }
+}
