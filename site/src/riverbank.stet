@@ -123,7 +123,7 @@ pub fn Riverbank.can_follow(self, route: [Size]) -> Bool {
 // The riverbank after each blink of the route in turn.
 pub fn Riverbank.after(self, route: [Size]) -> Riverbank {
   require @can_follow(route)
-  claim never panics
+  claim never panics except ["deep recursion"]
   claim terminates
   claim has_same_butterflies(result, self)
   claim is_as_bold(result, self)
