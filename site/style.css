@@ -2,5 +2,5 @@
 
 @palette { color: #1f6b57; gray: warm }
 
-.stage { height: 100dvh; background: #bfe0d4 }
-.stage svg { width: 100%; height: 100%; overflow: visible }
+.stage { position: relative; height: 100dvh; overflow: hidden }
+.stage > svg { position: absolute; inset: 0; width: 100%; height: 100%; overflow: visible }

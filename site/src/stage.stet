@@ -1,17 +1,18 @@
 // The live picture: the turtle, its crown and the circling flock.
 import ./butterfly { Butterfly }
+import ./commissions { Light }
 import ./layout { Orbit, perch_pose }
 import ./riverbank { Riverbank }
+import ./scenery { Scenery }
 import ./species { Perch }
 import ./turtle
 
-pub view Stage(bank: Riverbank, orbit: Orbit) {
-  <svg
-    class="actors"
-    viewBox="-420 -385 840 760"
-    role="img"
-    aria-label="A turtle among butterflies"
-  >
+const frame = "-420 -385 840 770"
+
+// The scenery is a picture of its own, so that the browser needn't paint it again at every frame.
+pub view Stage(bank: Riverbank, orbit: Orbit, light: Light) {
+  <svg class="scenery" viewBox={frame} aria-hidden="true"><Scenery light={light}/></svg>
+  <svg class="actors" viewBox={frame} role="img" aria-label="A turtle among butterflies">
     <turtle.Body/>
     <turtle.Head/>
     for perch in Perch.all {
