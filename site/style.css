@@ -2,5 +2,110 @@
 
 @palette { color: #1f6b57; gray: warm }
 
-.stage { position: relative; height: 100dvh; overflow: hidden }
+:root {
+  --font-heading: "Iowan Old Style", "Palatino Linotype", Palatino, Georgia, serif;
+  --radius: 10px;
+  --paper: #faf3e1;
+  --paper-shade: #efe4c8;
+  --ink: #2f2a22;
+  --faded-ink: #6a604d;
+  --forest: #17332d;
+  --gold: #f6c945;
+}
+
+body, .game { background: var(--paper); color: var(--ink) }
+h1, h2, h3 { margin: 0; font-family: var(--font-heading); letter-spacing: 0 }
+p, figure, dl, dd { margin: 0 }
+
+/* The picture fills the window, and the notebook runs down its right side. */
+
+.game {
+  display: grid;
+  grid-template:
+    "stage masthead" auto
+    "stage request" auto
+    "stage guide" minmax(0, 1fr)
+    "controls guide" auto / minmax(0, 1fr) 400px;
+  height: 100dvh;
+  min-height: 560px;
+}
+
+.masthead {
+  grid-area: masthead;
+  display: flex;
+  align-items: center;
+  justify-content: space-between;
+  margin: 0 20px;
+  padding: 10px 0 8px;
+  border-bottom: 1px solid var(--paper-shade);
+}
+
+.masthead h1 { font-size: 1.1rem; font-style: italic; font-weight: 500 }
+
+/* The picture */
+
+.stage { grid-area: stage; position: relative; overflow: hidden; cursor: pointer; user-select: none; touch-action: manipulation; -webkit-tap-highlight-color: transparent }
 .stage > svg { position: absolute; inset: 0; width: 100%; height: 100%; overflow: visible }
+.actors { will-change: transform }
+
+.orbit { fill: none; stroke: #fffbe9; stroke-width: 4; stroke-dasharray: 0 16; stroke-linecap: round; opacity: .6 }
+.glow { fill: none; stroke: #ffeea0; stroke-width: 6; opacity: .9 }
+.glow-end { fill: #ffeea0 }
+.halo { fill: #fff6cf; fill-opacity: .88; stroke: #ffe27a; stroke-opacity: .5; stroke-width: 14; opacity: 0; transition: opacity .12s }
+.closest .halo { opacity: 1 }
+
+.flying .wings { animation: flap .42s ease-in-out infinite alternate }
+.perched .wings { animation: bask 5s ease-in-out infinite }
+.stage g:nth-child(3n) > g > .wings { animation-delay: -1.3s }
+.stage g:nth-child(3n + 1) > g > .wings { animation-delay: -3.1s }
+
+@keyframes flap { to { transform: scaleX(.55) } }
+@keyframes bask { 70%, 100% { transform: none } 85% { transform: scaleX(.6) } }
+
+/* The buttons */
+
+.controls {
+  grid-area: controls;
+  display: grid;
+  grid-template-columns: 1fr auto 1fr;
+  align-items: center;
+  gap: 8px 16px;
+  padding: 10px 16px 14px;
+  background: var(--forest);
+  color: var(--paper);
+}
+
+.tools { display: flex; gap: 4px }
+.tools button { border: 0; background: none; box-shadow: none; color: inherit; min-height: 44px; padding-inline: 10px }
+.tools button:hover:enabled { background: #ffffff1c }
+.controls :focus-visible { outline: 2px solid var(--paper); outline-offset: 2px }
+
+.blink {
+  min-width: 11rem;
+  height: 52px;
+  border: 0;
+  border-radius: 26px;
+  background: var(--gold);
+  color: var(--forest);
+  font: 700 1.3rem var(--font-heading);
+  touch-action: manipulation;
+}
+
+.blink:hover { background: #ffda6b }
+
+/* The notebook */
+
+.request { grid-area: request; display: grid; gap: 8px; padding: 12px 20px 0 }
+.request h2 { font-size: 1.6rem; line-height: 1.1 }
+.advice { color: var(--faded-ink); font-size: .9rem; line-height: 1.35 }
+
+.sketches { display: grid; grid-template-columns: 1fr 1fr; gap: 10px }
+.sketches figure { padding: 6px 6px 4px; border: 1px dashed #c9b98f; border-radius: var(--radius); text-align: center }
+.sketches .wanted { border: 1px solid #d9b23c; background: #fffdf4 }
+.sketches svg { display: block; width: 100% }
+.sketches figcaption { font-size: .8rem; font-weight: 600 }
+
+.tally { display: flex; justify-content: space-between; padding: 0 4px }
+.tally div { display: flex; align-items: baseline; gap: 6px }
+.tally dt { color: var(--faded-ink); font-size: .8rem }
+.tally dd { font: 700 1.1rem var(--font-heading) }

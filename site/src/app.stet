@@ -1,13 +1,15 @@
-import ./commissions { commissions }
-import ./layout { Orbit }
+// A game in which a turtle blinks to arrange the butterflies on its head.
+import ./controls { Controls }
+import ./notebook { RequestCard }
 import ./stage { Stage }
 
-const start = commissions()[11].request.start
-
 view Page() {
-  <main class="game">
-    <div class="stage">
-      <Stage bank={start} orbit={Orbit { size: start.flock.size }} light={:dawn}/>
-    </div>
+  <main class="game light">
+    <header class="masthead">
+      <h1>"A Crown of Butterflies"</h1>
+    </header>
+    <RequestCard/>
+    <Stage/>
+    <Controls/>
   </main>
 }

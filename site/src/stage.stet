@@ -1,29 +1,58 @@
 // The live picture: the turtle, its crown and the circling flock.
 import ./butterfly { Butterfly }
-import ./commissions { Light }
-import ./layout { Orbit, perch_pose }
-import ./riverbank { Riverbank }
+import ./layout { Orbit, orbit_half_height, orbit_half_width, orbit_y, perch_pose }
+import ./play
 import ./scenery { Scenery }
 import ./species { Perch }
 import ./turtle
 
 const frame = "-420 -385 840 770"
 
-// The scenery is a picture of its own, so that the browser needn't paint it again at every frame.
-pub view Stage(bank: Riverbank, orbit: Orbit, light: Light) {
-  <svg class="scenery" viewBox={frame} aria-hidden="true"><Scenery light={light}/></svg>
-  <svg class="actors" viewBox={frame} role="img" aria-label="A turtle among butterflies">
-    <turtle.Body/>
-    <turtle.Head/>
-    for perch in Perch.all {
-      <g class="perched" transform={perch_pose(perch).transform()}>
-        <Butterfly species={bank.sitter(perch)}/>
-      </g>
-    }
-    for place, flier in bank.flock key place {
-      <g class="flying" transform={orbit.flier_pose(place).transform()}>
-        <Butterfly species={flier}/>
-      </g>
-    }
-  </svg>
+pub view Stage() {
+  // The Blink button does the same for the keyboard.
+  <div class="stage" role="presentation" on.click={play.blink()}>
+    // The scenery is a picture of its own, so that the browser needn't paint it at every frame.
+    <svg class="scenery" viewBox={frame} aria-hidden="true">
+      <Scenery light={play.commission.light}/>
+      <turtle.Body/>
+    </svg>
+    <svg class="actors" viewBox={frame} role="img" aria-label="A turtle among butterflies">
+      <turtle.Head/>
+      <Glow size={play.game.bank.flock.size}/>
+      <Butterflies/>
+    </svg>
+  </div>
+}
+
+// The flock's path. It glows along the stretch that always holds the two closest fliers.
+view Glow(size: Size) {
+  live orbit = Orbit { size }
+  live from = @orbit.pose_past_nose(-1.0)
+  live to = @orbit.pose_past_nose(1.0)
+  live stretch = "M{@from.x} {@from.y}A{orbit_half_width} {orbit_half_height} 0 0 1 {@to.x} {@to.y}"
+
+  <ellipse class="orbit" cy={orbit_y} rx={orbit_half_width} ry={orbit_half_height}/>
+  <path class="glow" d={@stretch}/>
+  for i, end in [@from, @to] key i { <circle class="glow-end" cx={end.x} cy={end.y} r="8"/> }
+}
+
+view Butterflies() {
+  live bank = play.game.bank
+  live leader = play.orbit.leader()
+
+  for perch in Perch.all {
+    <g class="perched" transform={perch_pose(perch).transform()}>
+      <Butterfly species={@bank.sitter(perch)}/>
+    </g>
+  }
+  for place, flier in @bank.flock key place {
+    <g
+      class="flying"
+      class.closest={place == @leader or place == @bank.behind(@leader)}
+      transform={play.orbit.flier_pose(place).transform()}
+    >
+      <circle class="halo" r="56"/>
+      <Butterfly species={flier}/>
+    </g>
+  }
 }

@@ -1,0 +1,43 @@
+// The painter's notebook, which shows what's wanted.
+import ./butterfly { Butterfly }
+import ./layout { perch_pose }
+import ./play
+import ./riverbank { Crown }
+import ./species { Perch }
+import ./turtle
+import ./words
+
+pub view RequestCard() {
+  <section class="request" aria-label="The request">
+    <h2>{play.commission.title}</h2>
+    <p class="advice">{play.commission.advice}</p>
+    <div class="sketches">
+      <Sketch class="wanted" caption="Wanted" crown={play.game.request.wanted}/>
+    </div>
+    <Tally/>
+  </section>
+}
+
+view Sketch(caption: Str, crown: Crown, ...figure) {
+  <figure ...>
+    <svg viewBox="-240 -236 480 396" role="img" aria-label="{caption}: {words.colors(crown)}">
+      <g opacity=".45"><turtle.Head/></g>
+      for perch in Perch.all {
+        <g transform="{perch_pose(perch).transform()} scale(1.2)">
+          <Butterfly species={crown[Int(perch)]}/>
+        </g>
+      }
+    </svg>
+    <figcaption>{caption}</figcaption>
+  </figure>
+}
+
+view Tally() {
+  live matched = Perch.all.count(perch => play.game.is_matched(perch))
+
+  <dl class="tally">
+    <div><dt>"In place"</dt><dd>"{@matched} of {Perch.all.size}"</dd></div>
+    <div><dt>"Blinks"</dt><dd>"{play.game.blinks()}"</dd></div>
+    <div><dt>"Par"</dt><dd>"{play.game.request.par()}"</dd></div>
+  </dl>
+}
