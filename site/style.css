@@ -54,11 +54,16 @@ p, figure, dl, dd { margin: 0 }
 .halo { fill: #fff6cf; fill-opacity: .88; stroke: #ffe27a; stroke-opacity: .5; stroke-width: 14; opacity: 0; transition: opacity .12s }
 .closest .halo { opacity: 1 }
 
-.flying .wings { animation: flap .42s ease-in-out infinite alternate }
+.flying .wings, .aloft .wings { animation: flap .42s ease-in-out infinite alternate }
 .perched .wings { animation: bask 5s ease-in-out infinite }
 .stage g:nth-child(3n) > g > .wings { animation-delay: -1.3s }
 .stage g:nth-child(3n + 1) > g > .wings { animation-delay: -3.1s }
 
+.splash { fill: none; stroke: #fffdf4; stroke-width: 5; opacity: 0; animation: splash .55s ease-out }
+.splash.bump { stroke: var(--gold); stroke-width: 16; stroke-dasharray: 5 19.1 }
+.splash.refusal { stroke-width: 2 }
+
+@keyframes splash { from { opacity: 1 } to { transform: scale(1.9) } }
 @keyframes flap { to { transform: scaleX(.55) } }
 @keyframes bask { 70%, 100% { transform: none } 85% { transform: scaleX(.6) } }
 
@@ -74,6 +79,8 @@ p, figure, dl, dd { margin: 0 }
   background: var(--forest);
   color: var(--paper);
 }
+
+.status-line { grid-column: 1 / -1; min-height: 1.4em; font-size: .95rem; line-height: 1.4; text-align: center }
 
 .tools { display: flex; gap: 4px }
 .tools button { border: 0; background: none; box-shadow: none; color: inherit; min-height: 44px; padding-inline: 10px }
@@ -92,6 +99,7 @@ p, figure, dl, dd { margin: 0 }
 }
 
 .blink:hover { background: #ffda6b }
+.blink[aria-disabled="true"] { opacity: .55 }
 
 /* The notebook */
 

@@ -1,5 +1,5 @@
 // Ways for a page test to read the picture, and to play.
-import test_tabs { BrowserTab, css, wait }
+import test_tabs { BrowserTab, becomes_true, css }
 import ./species { Species }
 
 // The color letters of the butterflies in these groups, in the order that they're drawn.
@@ -21,3 +21,21 @@ pub fn closest(tab: BrowserTab) -> Text { letters(tab, ".closest") }
 
 // "In place", "Blinks" and "Par".
 pub fn tally(tab: BrowserTab) -> List<Text> { tab.texts(css(".tally dd")) }
+
+pub fn status(tab: BrowserTab) -> Text { tab.texts(css(".status-line")).join("") }
+
+pub fn finish_scramble(tab: BrowserTab) {
+  expect becomes_true(10s, () => tab.count(css(".dancer")) == 0)
+}
+
+// Waits until the flier in this place leads the closest pair, blinks, and watches the scramble.
+pub fn blink_at(tab: BrowserTab, leader: Int) {
+  follower = (leader + 1) % tab.count(css(".flying"))
+  expect becomes_true(20s, () => is_closest(tab, leader) and is_closest(tab, follower))
+  tab.click("Blink")
+  finish_scramble(tab)
+}
+
+fn is_closest(tab: BrowserTab, place: Int) -> Bool {
+  tab.count(css(".closest:nth-child({place + 1} of .flying)")) == 1
+}

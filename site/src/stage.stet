@@ -1,14 +1,22 @@
 // The live picture: the turtle, its crown and the circling flock.
+import math { tau }
 import ./butterfly { Butterfly }
+import ./dance { Dance, lids_at }
 import ./layout { Orbit, orbit_half_height, orbit_half_width, orbit_y, perch_pose }
 import ./play
 import ./scenery { Scenery }
+import ./scramble { perch_count }
 import ./species { Perch }
 import ./turtle
 
 const frame = "-420 -385 840 770"
 
 pub view Stage() {
+  live lids = if play.scramble is none { 0.0 } else { lids_at(play.scramble_time) }
+
+  // The turtle follows the closest pair across, and glances back for the next.
+  live gaze = (play.orbit.turn * tau).sin() * 0.7
+
   // The Blink button does the same for the keyboard.
   <div class="stage" role="presentation" on.click={play.blink()}>
     // The scenery is a picture of its own, so that the browser needn't paint it at every frame.
@@ -17,9 +25,13 @@ pub view Stage() {
       <turtle.Body/>
     </svg>
     <svg class="actors" viewBox={frame} role="img" aria-label="A turtle among butterflies">
-      <turtle.Head/>
+      <turtle.Head lids={@lids} gaze={@gaze}/>
       <Glow size={play.game.bank.flock.size}/>
-      <Butterflies/>
+      if play.scramble is some(scramble) {
+        <Scramble dance={scramble} time={play.scramble_time}/>
+      } else {
+        <Butterflies/>
+      }
     </svg>
   </div>
 }
@@ -53,6 +65,31 @@ view Butterflies() {
     >
       <circle class="halo" r="56"/>
       <Butterfly species={flier}/>
+    </g>
+  }
+}
+
+view Scramble(dance: Dance, time: F64) {
+  for at, arrival in dance.arrivals key at {
+    if arrival.time <= time {
+      <g transform={perch_pose(arrival.visit.perch).transform()}>
+        <circle
+          class="splash"
+          class.bump={arrival.visit.outcome is :bumps(_)}
+          class.refusal={arrival.visit.outcome is :turned_away(_)}
+          r="46"
+        />
+      </g>
+    }
+  }
+  for at, track in dance.tracks key at {
+    is_waiting_in_flock = at >= perch_count and track.flights.is_empty()
+    <g
+      class="dancer"
+      class.aloft={is_waiting_in_flock or track.is_flying_at(time)}
+      transform={track.pose_at(time).transform()}
+    >
+      <Butterfly species={track.species}/>
     </g>
   }
 }

@@ -115,10 +115,12 @@ pub view Head(lids: F64 = 0.0, gaze: F64 = 0.0) {
   </g>
 }
 
+// A lid's edge is a curve from one corner of the eye to the other.
+fn lid_edge(sag: F64) -> Text { "M37 0C35 {sag.to_fixed(1)} -35 {sag.to_fixed(1)} -37 0" }
+
 view Eye(x: F64, lids: F64, gaze: F64) {
-  // The lid's edge is a curve from corner to corner, which sags as the eye shuts.
-  live sag = (-36.0 + 86.0 * lids).to_fixed(1)
-  live edge = "M37 0C35 {@sag} -35 {@sag} -37 0"
+  live upper_edge = lid_edge(-36.0 + 58.0 * lids)
+  live lower_edge = lid_edge(50.0 - 28.0 * lids)
 
   <g class="eye" transform="translate({x} 8)">
     <circle r="43" fill={shaded_skin}/>
@@ -128,7 +130,8 @@ view Eye(x: F64, lids: F64, gaze: F64) {
       <circle cx="-8" cy="-9" r="7" fill="white"/>
       <circle cx="9" cy="9" r="3" fill="white" opacity=".7"/>
     </g>
-    <path class="lid" d="{@edge}A37 37 0 0 1 37 0Z" fill="#7c8b5b"/>
-    <path d={@edge} fill="none" stroke={outline} stroke-width="4"/>
+    <path d="{@lower_edge}A37 37 0 0 0 37 0Z" fill="#6c7c50"/>
+    <path class="lid" d="{@upper_edge}A37 37 0 0 1 37 0Z" fill="#7c8b5b"/>
+    <path d={@upper_edge} fill="none" stroke={outline} stroke-width="4"/>
   </g>
 }
