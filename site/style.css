@@ -54,6 +54,9 @@ p, figure, dl, dd { margin: 0 }
 .halo { fill: #fff6cf; fill-opacity: .88; stroke: #ffe27a; stroke-opacity: .5; stroke-width: 14; opacity: 0; transition: opacity .12s }
 .closest .halo { opacity: 1 }
 
+.wish { stroke: #241c22; stroke-width: 2.5; stroke-linejoin: round; transition: opacity .4s }
+.wish.granted { opacity: 0 }
+
 .flying .wings, .aloft .wings { animation: flap .42s ease-in-out infinite alternate }
 .perched .wings { animation: bask 5s ease-in-out infinite }
 .stage g:nth-child(3n) > g > .wings { animation-delay: -1.3s }
@@ -103,13 +106,14 @@ p, figure, dl, dd { margin: 0 }
 
 /* The notebook */
 
-.request { grid-area: request; display: grid; gap: 8px; padding: 12px 20px 0 }
+.request { grid-area: request; display: grid; gap: 10px; padding: 14px 20px 0 }
 .request h2 { font-size: 1.6rem; line-height: 1.1 }
 .advice { color: var(--faded-ink); font-size: .9rem; line-height: 1.35 }
 
 .sketches { display: grid; grid-template-columns: 1fr 1fr; gap: 10px }
 .sketches figure { padding: 6px 6px 4px; border: 1px dashed #c9b98f; border-radius: var(--radius); text-align: center }
 .sketches .wanted { border: 1px solid #d9b23c; background: #fffdf4 }
+.sketches .winning { border: 1px solid #d9b23c; background: #ffeea0 }
 .sketches svg { display: block; width: 100% }
 .sketches figcaption { font-size: .8rem; font-weight: 600 }
 
@@ -117,3 +121,32 @@ p, figure, dl, dd { margin: 0 }
 .tally div { display: flex; align-items: baseline; gap: 6px }
 .tally dt { color: var(--faded-ink); font-size: .8rem }
 .tally dd { font: 700 1.1rem var(--font-heading) }
+
+.guide { grid-area: guide; overflow-y: auto; margin-top: 10px; padding: 10px 20px 12px; border-top: 1px solid var(--paper-shade) }
+.guide h3 { font-size: 1.05rem }
+.guide h3 small { display: block; color: var(--faded-ink); font: .8rem var(--font-sans) }
+.guide ol { display: grid; grid-template-columns: 1fr 1fr; gap: 8px; margin: 8px 0 0; padding: 0; list-style: none }
+
+.guide li {
+  display: grid;
+  grid-template: "specimen favorites" 1fr "name favorites" auto / minmax(0, 1fr) 54%;
+  align-items: center;
+  justify-items: center;
+  margin: 0;
+  padding: 8px 6px;
+  border-radius: var(--radius);
+  background: var(--paper-shade);
+}
+
+.specimen { grid-area: specimen; width: 52px }
+.name { grid-area: name; font-size: .78rem; line-height: 1.3; text-align: center }
+.boldness { display: flex; justify-content: center; gap: 2px }
+.boldness i { width: 7px; height: 7px; border: 1px solid var(--faded-ink); border-radius: 50% }
+.boldness .filled { background: var(--faded-ink) }
+
+.favorites { grid-area: favorites; width: 100%; max-width: 110px }
+.favorites .head { fill: #5c6b45; opacity: .18 }
+.favorites .face { stroke: #5c6b45; stroke-width: 40; stroke-linecap: round }
+.favorites .ranked { stroke: var(--ink); stroke-width: 4 }
+.favorites .last-resort { fill: none; stroke: var(--faded-ink); stroke-width: 5 }
+.favorites text { fill: #17120f; font-size: 70px; font-weight: 700; text-anchor: middle }

@@ -1,5 +1,6 @@
 // A game in which a turtle blinks to arrange the butterflies on its head.
 import ./controls { Controls }
+import ./field_guide { FieldGuide }
 import ./notebook { RequestCard }
 import ./stage { Stage }
 
@@ -11,5 +12,6 @@ view Page() {
     <RequestCard/>
     <Stage/>
     <Controls/>
+    <FieldGuide/>
   </main>
 }

@@ -1,10 +1,12 @@
-import test_tabs { css, open_tab, wait }
-import ./helpers { blink_at, closest, crown, finish_scramble, flock, status, tally }
+import test_tabs { css, wait }
+import ./helpers {
+  blink_at, closest, crown, finish_scramble, flock, open_game, sketch, status, tally,
+}
 
 with test_tabs
 
 test "the first screen shows the first request, and the turtle as it begins" {
-  tab = open_tab("/")
+  tab = open_game()
   expect tab.is_visible("First Light")
   expect tab.attribute(css(".wanted svg"), "aria-label")
     == "Wanted: blue, yellow, white, yellow, white, yellow, orange"
@@ -14,7 +16,7 @@ test "the first screen shows the first request, and the turtle as it begins" {
 }
 
 test "each pair of fliers takes its turn in the glow" {
-  tab = open_tab("/")
+  tab = open_game()
   for pair in ["YW", "WY", "YB", "BO", "OW", "YW", "YW"] {
     expect closest(tab) == pair
     wait(1.6s)
@@ -22,7 +24,7 @@ test "each pair of fliers takes its turn in the glow" {
 }
 
 test "a blink swaps the drinkers for the two fliers in the glow, and Undo swaps them back" {
-  tab = open_tab("/")
+  tab = open_game()
   blink_at(tab, 4)
   expect status(tab) == "Julia takes the right eye and White the left eye."
   expect crown(tab) == "WYWYWYO" and flock(tab) == "YWYBWW"
@@ -33,7 +35,7 @@ test "a blink swaps the drinkers for the two fliers in the glow, and Undo swaps 
 }
 
 test "a press on the picture blinks too, and Start over takes back every blink" {
-  tab = open_tab("/")
+  tab = open_game()
   tab.click(css(".stage"))
   finish_scramble(tab)
   tab.click(css(".stage"))
@@ -44,14 +46,14 @@ test "a press on the picture blinks too, and Start over takes back every blink" 
 }
 
 test "the report of a quarrel gives each butterfly's last perch" {
-  tab = open_tab("/")
+  tab = open_game()
   blink_at(tab, 2)
   expect crown(tab) == "BYYYWYW"
   expect status(tab) == "Morpho takes the left eye, Sulphur the left crest and White the right eye."
 }
 
 test "all thirteen butterflies stay in the picture, and a second press in a scramble is ignored" {
-  tab = open_tab("/")
+  tab = open_game()
   always(
     () => tab.count(css(".actors [data-species]")) == 13,
     () => {
@@ -65,11 +67,49 @@ test "all thirteen butterflies stay in the picture, and a second press in a scra
 }
 
 test "Undo in the middle of a scramble takes back just that blink" {
-  tab = open_tab("/")
+  tab = open_game()
   blink_at(tab, 0)
   tab.click("Blink")
   wait(500ms)
   tab.click("Undo")
   wait(5s)
   expect tally(tab)[1] == "1" and crown(tab) == "YYWYWYW" and flock(tab) == "WWYBOW"
+}
+
+test "the forecast is the crown that a blink then makes" {
+  tab = open_game()
+  expect sketch(tab, "wanted").1 == "BYWYWYO"
+  expect sketch(tab, "forecast").1 == "YYWYWYW"
+  wait(3.2s)
+  expect sketch(tab, "forecast")
+    == ("If you blink now: blue, yellow, yellow, yellow, white, yellow, white", "BYYYWYW")
+  expect tab.count(css(".winning")) == 0
+  tab.click("Blink")
+  finish_scramble(tab)
+  expect crown(tab) == "BYYYWYW"
+}
+
+test "the forecast lights up for the blink that would finish the crown" {
+  tab = open_game()
+  wait(4.8s)
+  expect sketch(tab, "winning").1 == "BYWYWYO"
+}
+
+test "a tag stays beside each perch until it has the color that's wanted" {
+  tab = open_game()
+  expect tab.count(css(".wish:not(.granted)")) == 2
+  blink_at(tab, 4)
+  expect tab.count(css(".wish:not(.granted)")) == 1
+  expect tab.attribute(css(".wish:not(.granted) path"), "fill") == "#1f9bff"
+}
+
+test "the field guide has the species that are here, boldest first, with their favorite perches" {
+  tab = open_game()
+  expect tab.texts(css(".guide strong")) == ["Morpho", "Julia", "Sulphur", "White"]
+  expect tab.count(css(".guide li:nth-child(2) .filled")) == 5
+
+  // These go round the ring from the left eye. The Julia doesn't rank that eye, nor the Morpho the
+  // other.
+  expect tab.texts(css(".guide li:nth-child(1) text")) == ["1", "5", "3", "2", "4", "6"]
+  expect tab.texts(css(".guide li:nth-child(2) text")) == ["6", "3", "4", "2", "5", "1"]
 }

@@ -1,6 +1,13 @@
 // Ways for a page test to read the picture, and to play.
-import test_tabs { BrowserTab, becomes_true, css }
+import test_tabs { BrowserTab, becomes_true, css, open_tab }
 import ./species { Species }
+
+// Fewer frames make a test quicker, and the game keeps the same time.
+pub fn open_game(address: Str = "/") -> BrowserTab {
+  tab = open_tab(address)
+  tab.set_frame_rate(10)
+  tab
+}
 
 // The color letters of the butterflies in these groups, in the order that they're drawn.
 pub fn letters(tab: BrowserTab, groups: Str) -> Text {
@@ -38,4 +45,10 @@ pub fn blink_at(tab: BrowserTab, leader: Int) {
 
 fn is_closest(tab: BrowserTab, place: Int) -> Bool {
   tab.count(css(".closest:nth-child({place + 1} of .flying)")) == 1
+}
+
+// What the sketch with this class says it shows, and the butterflies that it really has.
+pub fn sketch(tab: BrowserTab, class: Str) -> (Text, Text) {
+  label = tab.attribute(css(".{class} svg"), "aria-label") else ""
+  (label, letters(tab, ".{class} .sketched"))
 }

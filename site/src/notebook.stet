@@ -13,6 +13,14 @@ pub view RequestCard() {
     <p class="advice">{play.commission.advice}</p>
     <div class="sketches">
       <Sketch class="wanted" caption="Wanted" crown={play.game.request.wanted}/>
+      if not play.game.is_won() {
+        <Sketch
+          class="forecast"
+          class.winning={play.forecast == play.game.request.wanted}
+          caption="If you blink now"
+          crown={play.forecast}
+        />
+      }
     </div>
     <Tally/>
   </section>
@@ -23,7 +31,7 @@ view Sketch(caption: Str, crown: Crown, ...figure) {
     <svg viewBox="-240 -236 480 396" role="img" aria-label="{caption}: {words.colors(crown)}">
       <g opacity=".45"><turtle.Head/></g>
       for perch in Perch.all {
-        <g transform="{perch_pose(perch).transform()} scale(1.2)">
+        <g class="sketched" transform="{perch_pose(perch).transform()} scale(1.2)">
           <Butterfly species={crown[Int(perch)]}/>
         </g>
       }

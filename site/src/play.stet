@@ -19,6 +19,10 @@ pub var scramble_time = 0.0
 // Where the latest blink sent its butterflies.
 pub var report = ""
 
+// A live value only wakes its readers when it changes, so the forecast isn't made at every frame.
+pub live leader = @orbit.leader()
+pub live forecast = @game.bank.blink(@leader).after.crown
+
 pub live can_undo = @scramble is not none or @game.blinks() > 0
 pub live can_blink = @scramble is none and not @game.is_won()
 
@@ -30,7 +34,7 @@ pub fn blink() {
 
 fn finish_blink() {
   @scramble = none
-  finished = @game.blink(@orbit.leader()) else return
+  finished = @game.blink(@leader) else return
   @report = words.report(finished)
 }
 

@@ -1,6 +1,6 @@
 // The live picture: the turtle, its crown and the circling flock.
 import math { tau }
-import ./butterfly { Butterfly }
+import ./butterfly { Butterfly, color }
 import ./dance { Dance, lids_at }
 import ./layout { Orbit, orbit_half_height, orbit_half_width, orbit_y, perch_pose }
 import ./play
@@ -27,6 +27,7 @@ pub view Stage() {
     <svg class="actors" viewBox={frame} role="img" aria-label="A turtle among butterflies">
       <turtle.Head lids={@lids} gaze={@gaze}/>
       <Glow size={play.game.bank.flock.size}/>
+      <Wishes/>
       if play.scramble is some(scramble) {
         <Scramble dance={scramble} time={play.scramble_time}/>
       } else {
@@ -48,9 +49,24 @@ view Glow(size: Size) {
   for i, end in [@from, @to] key i { <circle class="glow-end" cx={end.x} cy={end.y} r="8"/> }
 }
 
+// Beside each perch that isn't right yet, a tag in the color that's wanted there.
+view Wishes() {
+  for perch in Perch.all {
+    wanted = play.game.request.wanted[Int(perch)]
+    pose = perch_pose(perch)
+    outward = pose.y.atan2(pose.x) * 360.0 / tau
+    <g
+      class="wish"
+      class.granted={play.game.is_matched(perch)}
+      transform="translate({pose.x} {pose.y}) rotate({outward.round()})"
+    >
+      <path d="M46 0L62 -12A15 15 0 1 1 62 12Z" fill={color(wanted)}/>
+    </g>
+  }
+}
+
 view Butterflies() {
   live bank = play.game.bank
-  live leader = play.orbit.leader()
 
   for perch in Perch.all {
     <g class="perched" transform={perch_pose(perch).transform()}>
@@ -60,7 +76,7 @@ view Butterflies() {
   for place, flier in @bank.flock key place {
     <g
       class="flying"
-      class.closest={place == @leader or place == @bank.behind(@leader)}
+      class.closest={place == play.leader or place == @bank.behind(play.leader)}
       transform={play.orbit.flier_pose(place).transform()}
     >
       <circle class="halo" r="56"/>
