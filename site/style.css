@@ -108,6 +108,7 @@ p, figure, dl, dd { margin: 0 }
 
 .request { grid-area: request; display: grid; gap: 10px; padding: 14px 20px 0 }
 .request h2 { font-size: 1.6rem; line-height: 1.1 }
+.request h2 small { color: var(--faded-ink); font-size: 1rem; font-weight: 400 }
 .advice { color: var(--faded-ink); font-size: .9rem; line-height: 1.35 }
 
 .sketches { display: grid; grid-template-columns: 1fr 1fr; gap: 10px }
@@ -150,3 +151,24 @@ p, figure, dl, dd { margin: 0 }
 .favorites .ranked { stroke: var(--ink); stroke-width: 4 }
 .favorites .last-resort { fill: none; stroke: var(--faded-ink); stroke-width: 5 }
 .favorites text { fill: #17120f; font-size: 70px; font-weight: 700; text-anchor: middle }
+
+/* The dialogs */
+
+.game dialog { background: var(--paper); color: var(--ink) }
+.game dialog::backdrop { background: #0d2230b3 }
+.game dialog button:not(.primary) { background: var(--paper-shade) }
+
+.game .portrait { width: min(30rem, 100vw - 24px); padding: 20px; text-align: center }
+.portrait > svg {
+  display: block;
+  width: min(100%, (100dvh - 220px) * 700 / 820);
+  margin: 0 auto;
+  box-shadow: 0 6px 24px #2f2a2259;
+  rotate: -1.2deg;
+  animation: develop 1.2s ease-out;
+}
+
+.portrait .verdict { margin: 18px 0 12px }
+.choices { display: flex; flex-wrap: wrap; justify-content: center; gap: 8px }
+
+@keyframes develop { from { filter: sepia(1) brightness(1.7) contrast(.5); rotate: 3deg; scale: .92 } }

@@ -2,6 +2,8 @@
 import ./controls { Controls }
 import ./field_guide { FieldGuide }
 import ./notebook { RequestCard }
+import ./painting { PortraitDialog }
+import ./play
 import ./stage { Stage }
 
 view Page() {
@@ -13,5 +15,9 @@ view Page() {
     <Stage/>
     <Controls/>
     <FieldGuide/>
+    match play.overlay {
+      :portrait(portrait) => <PortraitDialog portrait={portrait}/>
+      none => {}
+    }
   </main>
 }

@@ -1,13 +1,14 @@
 import test_tabs { css, wait }
 import ./helpers {
-  blink_at, closest, crown, finish_scramble, flock, open_game, sketch, status, tally,
+  blink_at, closest, crown, finish_scramble, flock, heading, letters, open_game, sketch, status,
+  tally, win_with,
 }
 
 with test_tabs
 
 test "the first screen shows the first request, and the turtle as it begins" {
   tab = open_game()
-  expect tab.is_visible("First Light")
+  expect heading(tab) == "No. 1 First Light"
   expect tab.attribute(css(".wanted svg"), "aria-label")
     == "Wanted: blue, yellow, white, yellow, white, yellow, orange"
   expect crown(tab) == "WYWYWYW" and flock(tab) == "YWYBOW"
@@ -112,4 +113,55 @@ test "the field guide has the species that are here, boldest first, with their f
   // other.
   expect tab.texts(css(".guide li:nth-child(1) text")) == ["1", "5", "3", "2", "4", "6"]
   expect tab.texts(css(".guide li:nth-child(2) text")) == ["6", "3", "4", "2", "5", "1"]
+}
+
+test "finishing a crown earns its portrait, and leads on to the next, even after a reload" {
+  tab = open_game()
+  win_with(tab, [3])
+  expect letters(tab, ".painted") == "BYWYWYO"
+  expect tab.texts(css("#portrait text")) == ["First Light", "★★★"]
+  expect tab.is_visible("Crowned in 1 blink. It can't be done in fewer.")
+  tab.click("Next crown")
+  expect heading(tab) == "No. 2 The Quarrel" and tally(tab) == ["5 of 7", "0", "1"]
+  tab.reload()
+  expect heading(tab) == "No. 2 The Quarrel"
+}
+
+test "a longer way earns fewer stars, and can be played again" {
+  tab = open_game()
+  win_with(tab, [0, 3])
+  expect tab.texts(css("#portrait text"))[1] == "★★☆"
+  expect tab.is_visible("Crowned in 2 blinks. It can be done in 1.")
+  tab.click("Play again")
+  expect heading(tab) == "No. 1 First Light" and crown(tab) == "WYWYWYW"
+}
+
+test "a finished crown can't be blinked away, and its portrait can be seen again" {
+  tab = open_game()
+  win_with(tab, [3])
+  tab.press("escape")
+  tab.click(css(".stage"))
+  wait(3s)
+  expect crown(tab) == "BYWYWYO" and tally(tab) == ["7 of 7", "1", "1"]
+  tab.click("Portrait")
+  expect tab.is_visible("Save picture")
+}
+
+test "no portrait comes up if the winning blink is undone at once" {
+  tab = open_game()
+  blink_at(tab, 3)
+  tab.click("Undo")
+  wait(2s)
+  expect tab.count(css("dialog")) == 0
+}
+
+test "the saved picture is a whole SVG file of the crown" {
+  tab = open_game()
+  win_with(tab, [3])
+  tab.click("Save picture")
+  [file] = tab.downloads() else panic("there should be one download")
+  markup = file.text()
+  expect file.name == "crown-1.svg"
+  expect markup.starts_with("<svg") and markup.contains(`xmlns="http://www.w3.org/2000/svg"`)
+  expect markup.split_text("data-species").list().size == 8 and markup.contains("First Light")
 }

@@ -14,8 +14,20 @@ pub view Controls() {
         <Icon name={icons.rotate_ccw}/>"Start over"
       </button>
     </div>
-    <button class="blink" id="blink" aria-disabled={not play.can_blink} on.click={play.blink()}>
-      <Icon name={icons.eye_closed}/>"Blink"
-    </button>
+    <MainButton/>
   </div>
+}
+
+// It's one element in both its roles, so that it keeps the focus.
+view MainButton() {
+  live is_won = play.game.is_won()
+
+  <button
+    class="blink"
+    aria-disabled={play.scramble is not none}
+    on.click={if @is_won { play.show_portrait() } else { play.blink() }}
+  >
+    <Icon name={if @is_won { icons.image } else { icons.eye_closed }}/>
+    if @is_won { "Portrait" } else { "Blink" }
+  </button>
 }

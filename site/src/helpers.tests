@@ -1,5 +1,5 @@
 // Ways for a page test to read the picture, and to play.
-import test_tabs { BrowserTab, becomes_true, css, open_tab }
+import test_tabs { BrowserTab, becomes_true, css, open_tab, wait }
 import ./species { Species }
 
 // Fewer frames make a test quicker, and the game keeps the same time.
@@ -52,3 +52,11 @@ pub fn sketch(tab: BrowserTab, class: Str) -> (Text, Text) {
   label = tab.attribute(css(".{class} svg"), "aria-label") else ""
   (label, letters(tab, ".{class} .sketched"))
 }
+
+pub fn win_with(tab: BrowserTab, route: [Int]) {
+  for leader in route { blink_at(tab, leader) }
+  wait(1s)
+  expect tab.count(css("dialog.portrait")) == 1
+}
+
+pub fn heading(tab: BrowserTab) -> Text { tab.texts(css(".request h2")).join("") }

@@ -9,7 +9,7 @@ import ./words
 
 pub view RequestCard() {
   <section class="request" aria-label="The request">
-    <h2>{play.commission.title}</h2>
+    <h2><small>"No. {play.commission.number} "</small>{play.commission.title}</h2>
     <p class="advice">{play.commission.advice}</p>
     <div class="sketches">
       <Sketch class="wanted" caption="Wanted" crown={play.game.request.wanted}/>

@@ -1,5 +1,7 @@
 // The state of the game on the screen, and everything that the player can do to it.
-import ./commissions { commissions }
+import storage
+import ./album { Album, Portrait }
+import ./commissions { Commission, commissions }
 import ./dance { Dance, choreograph }
 import ./game { Game }
 import ./layout { Orbit }
@@ -8,7 +10,16 @@ import ./words
 // How long each pair of fliers stays closest.
 const seconds_a_pair = 1.6
 
-pub var commission = commissions()[0]
+live saved_album = storage.slot("crown-of-butterflies.album", Album {})
+pub live album = @saved_album.value
+
+pub type Overlay = portrait(Portrait)
+
+pub var overlay: Overlay? = none
+
+fn numbered(number: Int) -> Commission { commissions()[(number - 1) % commissions().size] }
+
+pub var commission = numbered(@album.first_missing(1))
 pub var game = Game(@commission.request)
 pub var orbit = Orbit { size: @game.bank.flock.size }
 
@@ -36,7 +47,33 @@ fn finish_blink() {
   @scramble = none
   finished = @game.blink(@leader) else return
   @report = words.report(finished)
+  portrait = Portrait.earned_by(@game, @commission) else return
+  @saved_album.change(it => it.add(portrait))
+  present_portrait()
 }
+
+// The player gets a moment with the finished crown before the portrait covers it.
+action present_portrait() {
+  restart if running
+
+  await sleep(700ms)
+  if @overlay is none { show_portrait() }
+}
+
+pub fn show_portrait() {
+  portrait = Portrait.earned_by(@game, @commission) else return
+  @overlay = :portrait(portrait)
+}
+
+pub fn show(overlay: Overlay?) { @overlay = overlay }
+
+pub fn begin(number: Int) {
+  @commission = numbered(number)
+  @overlay = none
+  start_over()
+}
+
+pub fn begin_after(number: Int) { begin(@album.first_missing(number + 1)) }
 
 // In the middle of a scramble, this takes back the blink that set it off.
 pub fn undo() {
@@ -47,6 +84,7 @@ pub fn undo() {
 
 pub fn start_over() {
   @game = Game(@commission.request)
+  @orbit = Orbit { size: @game.bank.flock.size }
   @scramble = none
   @report = ""
 }
@@ -55,7 +93,7 @@ fn pass_time(seconds: F64) {
   if @scramble?.length() is some(length) {
     @scramble_time += seconds
     if @scramble_time >= length { finish_blink() }
-  } else {
+  } else if @overlay is none {
     @orbit = @orbit.advanced(seconds / seconds_a_pair)
   }
 }

@@ -1,4 +1,5 @@
 // The perches on the turtle's head, and the kinds of butterfly that compete for them.
+import json { Json }
 
 // The perches go clockwise round the ring. Left and right are as the player sees them.
 pub table Perch | title: Str {
@@ -22,6 +23,8 @@ pub table Species | title: Str   | color_name: Str | letter: u8 | boldness: Int 
   julia           | "Julia"      | "orange"        | 'O'        | 5
   morpho          | "Morpho"     | "blue"          | 'B'        | 6
 }
+
+pub Species is Json
 
 pub const favorite_count = 6
 

@@ -76,7 +76,9 @@ view Butterflies() {
   for place, flier in @bank.flock key place {
     <g
       class="flying"
-      class.closest={place == play.leader or place == @bank.behind(play.leader)}
+      class.closest={
+        play.can_blink and (place == play.leader or place == @bank.behind(play.leader))
+      }
       transform={play.orbit.flier_pose(place).transform()}
     >
       <circle class="halo" r="56"/>

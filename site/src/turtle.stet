@@ -19,7 +19,7 @@ pub view Body() {
       <path d="M150 22C186 36 214 58 236 88L176 122L120 70Z" fill="#6b6238"/>
       <path d="M243 98C258 121 269 147 274 174L196 180L182 132Z" fill="#776a3a"/>
       <path d="M170 130L184 180L110 176L112 80Z" fill="#615a35"/>
-      <path d="M0 190C120 196 200 206 270 200C250 248 130 268 0 268Z" fill="#d9bf78"/>
+      <path d="M-1 190C120 196 200 206 270 200C250 248 130 268 -1 268Z" fill="#d9bf78"/>
       <path
         d="M0 176C110 168 200 178 296 184Q312 198 296 210C200 214 110 206 0 210Z"
         fill="#9c8443"

@@ -1,4 +1,5 @@
 // What the page says about the game.
+import ./album { Portrait }
 import ./riverbank { Blink, Crown }
 
 pub fn colors(crown: Crown) -> Text { crown.map(sitter => sitter.color_name).join(", ") }
@@ -20,4 +21,10 @@ pub fn report(blink: Blink) -> Text {
   }
 
   sentence + "."
+}
+
+pub fn verdict(portrait: Portrait) -> Text {
+  blinks = portrait.blinks.with_noun("blink", "blinks")
+  if portrait.blinks <= portrait.par { return "Crowned in {blinks}. It can't be done in fewer." }
+  "Crowned in {blinks}. It can be done in {portrait.par}."
 }

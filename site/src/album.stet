@@ -1,0 +1,57 @@
+// The portraits that the player has earned.
+import json { Json }
+import ./commissions { Commission, Light }
+import ./game { Game }
+import ./riverbank { Crown }
+
+pub data Portrait { number: Int, title: Text, light: Light, crown: Crown, blinks: Size, par: Size }
+pub Portrait is Json
+
+// A portrait is painted only of a turtle that's wearing the crown that was asked for.
+pub fn Portrait.earned_by(game: Game, commission: Commission) -> Portrait? {
+  claim (result is none) == (game.bank.crown != game.request.wanted)
+  claim if result is some(portrait) {
+    portrait.crown == game.request.wanted and portrait.blinks == game.blinks()
+  }
+
+  if not game.is_won() { return none }
+  Portrait {
+    number: commission.number,
+    title: commission.title,
+    light: commission.light,
+    crown: game.bank.crown,
+    blinks: game.blinks(),
+    par: game.request.par(),
+  }
+}
+
+pub const most_stars = 3
+
+pub fn Portrait.stars(self) -> Int {
+  if @blinks <= @par { most_stars } else if @blinks <= @par + 2 { 2 } else { 1 }
+}
+
+// Each crown's best portrait, by the crown's number.
+pub data Album { portraits: Map<Int, Portrait> = Map() }
+pub Album is Json
+
+pub fn Album.add(edit self, take portrait: Portrait) {
+  claim @portraits.get(old portrait.number) is some(kept) and kept.blinks <= old portrait.blinks
+
+  // Playing a crown again never costs the player a portrait or a better score.
+  claim every number, earlier in old @portraits {
+    @portraits.get(number) is some(kept) and kept.blinks <= earlier.blinks
+  }
+
+  if @portraits.get(portrait.number) is some(best) and best.blinks <= portrait.blinks { return }
+  @portraits[portrait.number] = portrait
+}
+
+pub fn Album.stars(self) -> Int { @portraits.values().sum(portrait => portrait.stars()) }
+
+// The first crown that has no portrait yet, counting from this one.
+pub fn Album.first_missing(self, from: Int) -> Int {
+  var number = from
+  while @portraits.has(number) { number += 1 }
+  number
+}

@@ -1,0 +1,62 @@
+// A riverbank portrait, and the dialog that presents it.
+import browser
+import icons { Icon }
+import widgets/dialog
+import ./album { Portrait, most_stars }
+import ./butterfly { Butterfly }
+import ./layout { perch_pose }
+import ./play
+import ./scenery { Scenery }
+import ./species { Perch }
+import ./turtle
+import ./words
+
+const border = "#fffaea"
+
+pub view Painting(portrait: Portrait, ...svg) {
+  <svg
+    viewBox="-350 -350 700 820"
+    role="img"
+    aria-label="{portrait.title}: a turtle crowned in {words.colors(portrait.crown)}"
+    ...
+  >
+    <Scenery light={portrait.light}/>
+    <turtle.Body/>
+    <turtle.Head lids={0.08}/>
+    for perch in Perch.all {
+      <g class="painted" transform="{perch_pose(perch).transform()} scale(1.12)">
+        <Butterfly species={portrait.crown[Int(perch)]}/>
+      </g>
+    }
+    <path d="M-1800 -1400H1800V1400H-1800ZM-324 -324V346H324V-324Z" fill={border}/>
+    <rect x="-324" y="-324" width="648" height="670" fill="none" stroke="#b8923a" stroke-width="4"/>
+    <g text-anchor="middle" font-family="Iowan Old Style, Palatino, Georgia, serif" fill="#2f2a22">
+      <text y="402" font-size="46" font-style="italic">{portrait.title}</text>
+      <text y="446" font-size="34" fill="#b8860b">{star_row(portrait.stars())}</text>
+    </g>
+  </svg>
+}
+
+fn star_row(stars: Int) -> Text { "★".repeat(stars) + "☆".repeat(most_stars - stars) }
+
+fn save_picture(portrait: Portrait) {
+  painting = document.element("svg#portrait")
+  markup = XMLSerializer().serialize_to_string(painting)
+  Files.download(Files.from_bytes("crown-{portrait.number}.svg", "image/svg+xml", markup))
+}
+
+pub view PortraitDialog(portrait: Portrait) {
+  <dialog.Dialog class="portrait" aria-label="Your portrait" on.close={play.show(none)}>
+    <Painting id="portrait" portrait={portrait}/>
+    <p class="verdict">{words.verdict(portrait)}</p>
+    <div class="choices">
+      <button on.click={play.begin(portrait.number)}>
+        <Icon name={icons.rotate_ccw}/>"Play again"
+      </button>
+      <button on.click={save_picture(portrait)}><Icon name={icons.download}/>"Save picture"</button>
+      <button class="primary" autofocus on.click={play.begin_after(portrait.number)}>
+        "Next crown"<Icon name={icons.arrow_right}/>
+      </button>
+    </div>
+  </dialog.Dialog>
+}
