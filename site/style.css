@@ -56,6 +56,9 @@ p, figure, dl, dd { margin: 0 }
 
 .wish { stroke: #241c22; stroke-width: 2.5; stroke-linejoin: round; transition: opacity .4s }
 .wish.granted { opacity: 0 }
+.wish circle { fill: none; stroke: none }
+.wish.spoiled circle { fill: #e0443066; stroke: #c22f1d; stroke-width: 5; stroke-dasharray: 12 10 }
+.star { fill: var(--gold); stroke: #241c22; stroke-width: 2.5; stroke-linejoin: round }
 
 .flying .wings, .aloft .wings { animation: flap .42s ease-in-out infinite alternate }
 .perched .wings { animation: bask 5s ease-in-out infinite }
@@ -85,9 +88,13 @@ p, figure, dl, dd { margin: 0 }
 
 .status-line { grid-column: 1 / -1; min-height: 1.4em; font-size: .95rem; line-height: 1.4; text-align: center }
 
+.status-line.hopeless { color: #ffc2a8 }
+
 .tools { display: flex; gap: 4px }
+.helps { justify-content: end }
 .tools button { border: 0; background: none; box-shadow: none; color: inherit; min-height: 44px; padding-inline: 10px }
 .tools button:hover:enabled { background: #ffffff1c }
+.tools .urged { box-shadow: inset 0 0 0 2px #ffc2a8 }
 .controls :focus-visible { outline: 2px solid var(--paper); outline-offset: 2px }
 
 .blink {

@@ -48,9 +48,11 @@ test "a press on the picture blinks too, and Start over takes back every blink" 
 
 test "the report of a quarrel gives each butterfly's last perch" {
   tab = open_game()
-  blink_at(tab, 2)
-  expect crown(tab) == "BYYYWYW"
-  expect status(tab) == "Morpho takes the left eye, Sulphur the left crest and White the right eye."
+  win_with(tab, [3])
+  tab.click("Next crown")
+  blink_at(tab, 3)
+  expect crown(tab) == "BYWGWYW"
+  expect status(tab) == "Morpho takes the left eye, Malachite the top and White the right eye."
 }
 
 test "all thirteen butterflies stay in the picture, and a second press in a scramble is ignored" {
@@ -164,4 +166,26 @@ test "the saved picture is a whole SVG file of the crown" {
   expect file.name == "crown-1.svg"
   expect markup.starts_with("<svg") and markup.contains(`xmlns="http://www.w3.org/2000/svg"`)
   expect markup.split_text("data-species").list().size == 8 and markup.contains("First Light")
+}
+
+test "a hint stars the pair to blink for, until the next blink" {
+  tab = open_game()
+  blink_at(tab, 4)
+  tab.click("Hint")
+  expect status(tab) == "Blink for the starred White and Sulphur. The crown is 2 blinks away."
+  expect letters(tab, ".hinted") == "WY"
+  blink_at(tab, 1)
+  expect tab.count(css(".star")) == 0
+  tab.click("Hint")
+  expect status(tab) == "Blink for the starred Julia and Morpho. The crown is 1 blink away."
+}
+
+test "a blink that spoils the crown is pointed out at once, and Undo mends it" {
+  tab = open_game()
+  blink_at(tab, 2)
+  expect status(tab)
+    == "The Sulphur on the left crest will never give way to a White. Undo, and try another pair."
+  expect tab.count(css(".spoiled")) == 1 and tab.is_disabled("Hint")
+  tab.click("Undo")
+  expect status(tab) == "" and tab.count(css(".spoiled")) == 0 and not tab.is_disabled("Hint")
 }

@@ -5,9 +5,15 @@ import ./play
 pub view Controls() {
   // A click doesn't move the focus to these buttons, so Space goes on blinking after an Undo.
   <div class="controls" on.mousedown.prevent={}>
-    <p class="status-line" role="status">{play.report}</p>
+    <p class="status-line" class.hopeless={play.outlook.is_hopeless()} role="status">
+      {play.status}
+    </p>
     <div class="tools">
-      <button disabled={not play.can_undo} on.click={play.undo()}>
+      <button
+        class.urged={play.outlook.is_hopeless()}
+        disabled={not play.can_undo}
+        on.click={play.undo()}
+      >
         <Icon name={icons.undo_2}/>"Undo"
       </button>
       <button disabled={not play.can_undo} on.click={play.start_over()}>
@@ -15,6 +21,11 @@ pub view Controls() {
       </button>
     </div>
     <MainButton/>
+    <div class="tools helps">
+      <button disabled={not play.can_hint} on.click={play.ask_for_hint()}>
+        <Icon name={icons.sparkles}/>"Hint"
+      </button>
+    </div>
   </div>
 }
 

@@ -5,6 +5,7 @@ import ./commissions { Commission, commissions }
 import ./dance { Dance, choreograph }
 import ./game { Game }
 import ./layout { Orbit }
+import ./outlook { Outlook }
 import ./words
 
 // How long each pair of fliers stays closest.
@@ -28,19 +29,46 @@ pub var scramble: Dance? = none
 pub var scramble_time = 0.0
 
 // Where the latest blink sent its butterflies.
-pub var report = ""
+var report = ""
+var wants_hint = false
+
+pub live outlook = Outlook.of(@game)
+
+// The place of the leading flier in the pair that a hint points to.
+pub live hinted: Size? = match @outlook {
+  :open(leader, _) if @wants_hint => leader
+  else => none
+}
+
+pub live status = match @outlook {
+  :spoiled(perch) => words.spoiled(@game, perch)
+  :stuck => words.stuck
+  :open(leader, blinks_left) if @wants_hint => words.hint(@game.bank, leader, blinks_left)
+  else => @report
+}
 
 // A live value only wakes its readers when it changes, so the forecast isn't made at every frame.
 pub live leader = @orbit.leader()
 pub live forecast = @game.bank.blink(@leader).after.crown
 
 pub live can_undo = @scramble is not none or @game.blinks() > 0
+pub live can_hint = @scramble is none and @outlook is :open(_, _)
 pub live can_blink = @scramble is none and not @game.is_won()
 
 pub fn blink() {
   if not @can_blink { return }
   @scramble = choreograph(@game.bank, @orbit)
   @scramble_time = 0.0
+  forget_remarks()
+}
+
+fn forget_remarks() {
+  @report = ""
+  @wants_hint = false
+}
+
+pub fn ask_for_hint() {
+  if @can_hint { @wants_hint = true }
 }
 
 fn finish_blink() {
@@ -79,14 +107,14 @@ pub fn begin_after(number: Int) { begin(@album.first_missing(number + 1)) }
 pub fn undo() {
   if @scramble is none { @game.undo() }
   @scramble = none
-  @report = ""
+  forget_remarks()
 }
 
 pub fn start_over() {
   @game = Game(@commission.request)
   @orbit = Orbit { size: @game.bank.flock.size }
   @scramble = none
-  @report = ""
+  forget_remarks()
 }
 
 fn pass_time(seconds: F64) {

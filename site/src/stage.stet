@@ -4,6 +4,7 @@ import ./butterfly { Butterfly, color }
 import ./dance { Dance, lids_at }
 import ./layout { Orbit, orbit_half_height, orbit_half_width, orbit_y, perch_pose }
 import ./play
+import ./riverbank { Riverbank }
 import ./scenery { Scenery }
 import ./scramble { perch_count }
 import ./species { Perch }
@@ -57,9 +58,11 @@ view Wishes() {
     outward = pose.y.atan2(pose.x) * 360.0 / tau
     <g
       class="wish"
+      class.spoiled={play.outlook == :spoiled(perch)}
       class.granted={play.game.is_matched(perch)}
       transform="translate({pose.x} {pose.y}) rotate({outward.round()})"
     >
+      <circle r="56"/>
       <path d="M46 0L62 -12A15 15 0 1 1 62 12Z" fill={color(wanted)}/>
     </g>
   }
@@ -74,17 +77,24 @@ view Butterflies() {
     </g>
   }
   for place, flier in @bank.flock key place {
+    is_hinted = play.hinted is some(leader) and is_in_pair(@bank, place, leader)
     <g
       class="flying"
-      class.closest={
-        play.can_blink and (place == play.leader or place == @bank.behind(play.leader))
-      }
+      class.closest={play.can_blink and is_in_pair(@bank, place, play.leader)}
+      class.hinted={is_hinted}
       transform={play.orbit.flier_pose(place).transform()}
     >
       <circle class="halo" r="56"/>
       <Butterfly species={flier}/>
+      if is_hinted {
+        <path class="star" d="M0 -78l6 13 14 2 -10 10 2 14 -12 -7 -12 7 2 -14 -10 -10 14 -2Z"/>
+      }
     </g>
   }
+}
+
+fn is_in_pair(bank: Riverbank, place: Size, leader: Size) -> Bool {
+  place == leader or place == bank.behind(leader)
 }
 
 view Scramble(dance: Dance, time: F64) {

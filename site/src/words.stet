@@ -1,6 +1,8 @@
 // What the page says about the game.
 import ./album { Portrait }
-import ./riverbank { Blink, Crown }
+import ./game { Game }
+import ./riverbank { Blink, Crown, Riverbank }
+import ./species { Perch }
 
 pub fn colors(crown: Crown) -> Text { crown.map(sitter => sitter.color_name).join(", ") }
 
@@ -28,3 +30,21 @@ pub fn verdict(portrait: Portrait) -> Text {
   if portrait.blinks <= portrait.par { return "Crowned in {blinks}. It can't be done in fewer." }
   "Crowned in {blinks}. It can be done in {portrait.par}."
 }
+
+// The flier at this place and the one behind it.
+pub fn pair(bank: Riverbank, leader: Size) -> Text {
+  "{bank.flock[leader].title} and {bank.flock[bank.behind(leader)].title}"
+}
+
+pub fn hint(bank: Riverbank, leader: Size, blinks_left: Size) -> Text {
+  distance = blinks_left.with_noun("blink", "blinks")
+  "Blink for the starred {pair(bank, leader)}. The crown is {distance} away."
+}
+
+pub fn spoiled(game: Game, perch: Perch) -> Text {
+  sitter = game.bank.sitter(perch).title
+  wanted = game.request.wanted[Int(perch)].title
+  "The {sitter} on the {perch.title} will never give way to a {wanted}. Undo, and try another pair."
+}
+
+pub const stuck = "No blinks can make the crown from here. Undo, and try another pair."
