@@ -1,4 +1,4 @@
-import test_tabs { css, wait }
+import test_tabs { becomes_true, css, wait }
 import ./helpers {
   blink_at, closest, crown, finish_scramble, flock, heading, letters, open_game, sketch, status,
   tally, win_with,
@@ -188,4 +188,37 @@ test "a blink that spoils the crown is pointed out at once, and Undo mends it" {
   expect tab.count(css(".spoiled")) == 1 and tab.is_disabled("Hint")
   tab.click("Undo")
   expect status(tab) == "" and tab.count(css(".spoiled")) == 0 and not tab.is_disabled("Hint")
+}
+
+test "a link opens its crown, and one that names no crown opens the first" {
+  expect heading(open_game("/?crown=9")) == "No. 9 Macaw"
+  for nonsense in ["0", "-3", "nine", "", "9223372036854775807"] {
+    expect heading(open_game("/?crown={nonsense}")) == "No. 1 First Light"
+  }
+}
+
+test "a crown that's out of reach for a less plain reason is pointed out too" {
+  tab = open_game("/?crown=9")
+  for leader in [0, 0, 5] { blink_at(tab, leader) }
+  expect status(tab) == "No blinks can make the crown from here. Undo, and try another pair."
+}
+
+test "the last commission leads on to a wild crown, which the hints can finish in par" {
+  set_time_limit(120s)
+  tab = open_game("/?crown=12")
+  win_with(tab, [0, 0, 3, 1, 4, 0, 5])
+  expect letters(tab, ".painted") == "PGOBOGP"
+  tab.click("Next crown")
+  expect tab.address() == "/?crown=13" and heading(tab).starts_with("No. 13 ")
+
+  wanted = sketch(tab, "wanted").1
+  while crown(tab) != wanted {
+    tab.click("Hint")
+    expect becomes_true(20s, () => tab.count(css(".hinted.closest")) == 2)
+    tab.click("Blink")
+    finish_scramble(tab)
+  }
+
+  wait(1s)
+  expect tab.texts(css("#portrait text"))[1] == "★★★"
 }

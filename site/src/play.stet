@@ -1,15 +1,17 @@
 // The state of the game on the screen, and everything that the player can do to it.
+import router
 import storage
 import ./album { Album, Portrait }
-import ./commissions { Commission, commissions }
 import ./dance { Dance, choreograph }
 import ./game { Game }
 import ./layout { Orbit }
 import ./outlook { Outlook }
+import ./wild { numbered }
 import ./words
 
 // How long each pair of fliers stays closest.
 const seconds_a_pair = 1.6
+const highest_linked_number = 1_000_000_000
 
 live saved_album = storage.slot("crown-of-butterflies.album", Album {})
 pub live album = @saved_album.value
@@ -18,9 +20,13 @@ pub type Overlay = portrait(Portrait)
 
 pub var overlay: Overlay? = none
 
-fn numbered(number: Int) -> Commission { commissions()[(number - 1) % commissions().size] }
+// The address names the crown, so that it can be sent to a friend.
+fn linked_number() -> Int? {
+  number = try (try router.query("crown")).to_int()
+  if 1 <= number <= highest_linked_number { number } else { none }
+}
 
-pub var commission = numbered(@album.first_missing(1))
+pub var commission = numbered(linked_number() else @album.first_missing(1))
 pub var game = Game(@commission.request)
 pub var orbit = Orbit { size: @game.bank.flock.size }
 
@@ -97,6 +103,7 @@ pub fn show(overlay: Overlay?) { @overlay = overlay }
 
 pub fn begin(number: Int) {
   @commission = numbered(number)
+  router.replace("?crown={number}")
   @overlay = none
   start_over()
 }
