@@ -42,6 +42,8 @@ p, figure, dl, dd { margin: 0 }
 
 .masthead h1 { font-size: 1.1rem; font-style: italic; font-weight: 500 }
 
+.masthead nav { display: flex; margin-right: -8px }
+
 /* The picture */
 
 .stage { grid-area: stage; position: relative; overflow: hidden; cursor: pointer; user-select: none; touch-action: manipulation; -webkit-tap-highlight-color: transparent }
@@ -163,7 +165,7 @@ p, figure, dl, dd { margin: 0 }
 
 .game dialog { background: var(--paper); color: var(--ink) }
 .game dialog::backdrop { background: #0d2230b3 }
-.game dialog button:not(.primary) { background: var(--paper-shade) }
+.game dialog button:not(.primary, .tile) { background: var(--paper-shade) }
 
 .game .portrait { width: min(30rem, 100vw - 24px); padding: 20px; text-align: center }
 .portrait > svg {
@@ -179,3 +181,18 @@ p, figure, dl, dd { margin: 0 }
 .choices { display: flex; flex-wrap: wrap; justify-content: center; gap: 8px }
 
 @keyframes develop { from { filter: sepia(1) brightness(1.7) contrast(.5); rotate: 3deg; scale: .92 } }
+
+.game .album { width: min(62rem, 100vw - 24px); max-width: none; padding: 20px }
+.album header { display: flex; flex-wrap: wrap; align-items: center; gap: 8px 12px; margin-bottom: 16px }
+.album h2 { margin: 0; font-size: 1.6rem }
+.album header p { flex: 1; margin: 0; color: var(--faded-ink); white-space: nowrap }
+
+.tiles { display: grid; grid-template-columns: repeat(auto-fill, minmax(136px, 1fr)); gap: 14px }
+.tile { display: grid; align-content: center; justify-items: center; height: auto; aspect-ratio: 700 / 820; padding: 0; transition: scale .15s }
+.tile:hover { scale: 1.04 }
+.tile svg { display: block; width: 100%; height: auto }
+.earned svg { box-shadow: 0 2px 8px #2f2a2259 }
+.waiting { gap: 2px; padding: 8px; border: 1px dashed #b5a374; border-radius: var(--radius); text-align: center; white-space: normal }
+.waiting[aria-current="true"] { border: 1px solid #d9b23c; background: #fffdf4 }
+.waiting strong { margin-top: 6px; font: 600 .9rem/1.2 var(--font-heading) }
+.waiting small { color: var(--faded-ink) }

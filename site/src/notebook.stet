@@ -28,16 +28,20 @@ pub view RequestCard() {
 
 view Sketch(caption: Str, crown: Crown, ...figure) {
   <figure ...>
-    <svg viewBox="-240 -236 480 396" role="img" aria-label="{caption}: {words.colors(crown)}">
-      <g opacity=".45"><turtle.Head/></g>
-      for perch in Perch.all {
-        <g class="sketched" transform="{perch_pose(perch).transform()} scale(1.2)">
-          <Butterfly species={crown[Int(perch)]}/>
-        </g>
-      }
-    </svg>
+    <CrownedHead crown={crown} role="img" aria-label="{caption}: {words.colors(crown)}"/>
     <figcaption>{caption}</figcaption>
   </figure>
+}
+
+pub view CrownedHead(crown: Crown, ...svg) {
+  <svg viewBox="-240 -236 480 396" ...>
+    <g opacity=".45"><turtle.Head/></g>
+    for perch in Perch.all {
+      <g class="sketched" transform="{perch_pose(perch).transform()} scale(1.2)">
+        <Butterfly species={crown[Int(perch)]}/>
+      </g>
+    }
+  </svg>
 }
 
 view Tally() {

@@ -16,7 +16,7 @@ const highest_linked_number = 1_000_000_000
 live saved_album = storage.slot("crown-of-butterflies.album", Album {})
 pub live album = @saved_album.value
 
-pub type Overlay = portrait(Portrait)
+pub type Overlay = portrait(Portrait) | album
 
 pub var overlay: Overlay? = none
 

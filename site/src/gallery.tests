@@ -1,0 +1,53 @@
+import test_tabs { css }
+import ./helpers { heading, letters, open_game, tally, win_with }
+
+with test_tabs
+
+test "an empty album offers every commission, and any of them can be played" {
+  tab = open_game()
+  tab.click("Album")
+  expect tab.is_visible("0 portraits, 0 stars") and tab.count(css(".waiting")) == 12
+  tab.click("Play Marigold")
+  expect heading(tab) == "No. 5 Marigold" and tally(tab) == ["5 of 7", "0", "3"]
+  expect tab.count(css("dialog")) == 0
+}
+
+test "the album keeps each crown's best portrait" {
+  tab = open_game()
+  win_with(tab, [3])
+  tab.click("Play again")
+  win_with(tab, [0, 3])
+  tab.click("Next crown")
+  win_with(tab, [0, 3])
+  tab.reload()
+  tab.click("Album")
+  expect tab.is_visible("2 portraits, 5 stars") and tab.count(css(".waiting")) == 10
+  tab.click("See The Quarrel, 2 stars")
+  expect letters(tab, ".painted") == "BYWGWYW"
+  expect tab.is_visible("Crowned in 2 blinks. It can be done in 1.")
+}
+
+test "portraits that are earned in two tabs at once both reach the album" {
+  (first, second) = (open_game("/?crown=1"), open_game("/?crown=2"))
+  win_with(first, [3])
+  win_with(second, [3])
+  first.press("escape")
+  first.click("Album")
+  expect first.is_visible("2 portraits, 6 stars")
+}
+
+test "choosing another crown in the middle of a scramble leaves none of it behind" {
+  tab = open_game()
+  tab.click("Blink")
+  tab.click("Album")
+  tab.click("A wild crown")
+  expect heading(tab).starts_with("No. 13 ") and tab.count(css(".dancer")) == 0
+  expect tally(tab)[1] == "0"
+}
+
+test "an album that can't be read counts as empty" {
+  tab = open_game()
+  tab.store(:local, "crown-of-butterflies.album", `{"portraits": 7}`)
+  tab.reload()
+  expect heading(tab) == "No. 1 First Light"
+}
