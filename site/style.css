@@ -96,6 +96,8 @@ p, figure, dl, dd { margin: 0 }
 .helps { justify-content: end }
 .tools button { border: 0; background: none; box-shadow: none; color: inherit; min-height: 44px; padding-inline: 10px }
 .tools button:hover:enabled { background: #ffffff1c }
+.tools [aria-pressed="true"], .tools [aria-pressed="true"]:hover:enabled { background: #ffffff38 }
+.tools [aria-disabled="true"] { opacity: .5 }
 .tools .urged { box-shadow: inset 0 0 0 2px #ffc2a8 }
 .controls :focus-visible { outline: 2px solid var(--paper); outline-offset: 2px }
 
@@ -196,3 +198,13 @@ p, figure, dl, dd { margin: 0 }
 .waiting[aria-current="true"] { border: 1px solid #d9b23c; background: #fffdf4 }
 .waiting strong { margin-top: 6px; font: 600 .9rem/1.2 var(--font-heading) }
 .waiting small { color: var(--faded-ink) }
+
+.game .help { width: min(36rem, 100vw - 24px); max-width: none; line-height: 1.45 }
+.help h2 { font-size: 1.6rem; outline: none }
+.help ol { display: grid; gap: 8px; margin: 14px 0; padding-left: 1.4em }
+.help li { margin: 0 }
+.help .choices { margin-top: 16px }
+
+@media (prefers-reduced-motion: reduce) {
+  .game .wings, .game .splash, .portrait > svg { animation: none }
+}

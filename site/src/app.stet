@@ -1,19 +1,43 @@
 // A game in which a turtle blinks to arrange the butterflies on its head.
 import icons { Icon }
+import widgets/shortcuts
 import ./controls { Controls }
 import ./field_guide { FieldGuide }
 import ./gallery { AlbumDialog }
+import ./help
 import ./notebook { RequestCard }
 import ./painting { PortraitDialog }
 import ./play
 import ./stage { Stage }
 
 view Page() {
-  <main class="game light">
+  var listener = shortcuts.Listener()
+
+  fn press_key(event: KeyEvent) {
+    // On a button that has the focus, Space presses that button instead.
+    if event.key == " " and event.target_is_self {
+      event.prevent_default()
+      if not event.repeat { play.press() }
+    } else if @listener.press(event, help.commands) is some(deed) {
+      help.run(deed)
+    }
+  }
+
+  <main class="game light" on.keydown={press_key(event)}>
     <header class="masthead">
       <h1>"A Crown of Butterflies"</h1>
       <nav on.mousedown.prevent={}>
-        <button class="ghost" on.click={play.show(:album)}><Icon name={icons.images}/>"Album"</button>
+        <button class="ghost" on.click={play.show(:album)}>
+          <Icon name={icons.images}/>"Album"
+        </button>
+        <button
+          class="ghost icon"
+          aria-label="How to play"
+          title="How to play"
+          on.click={play.show(:help)}
+        >
+          <Icon name={icons.circle_help}/>
+        </button>
       </nav>
     </header>
     <RequestCard/>
@@ -23,6 +47,7 @@ view Page() {
     match play.overlay {
       :portrait(portrait) => <PortraitDialog portrait={portrait}/>
       :album => <AlbumDialog/>
+      :help => <help.HelpDialog/>
       none => {}
     }
   </main>

@@ -22,6 +22,12 @@ pub view Controls() {
     </div>
     <MainButton/>
     <div class="tools helps">
+      <button aria-pressed={play.is_held} on.click={play.toggle_hold()}>
+        <Icon name={icons.pause}/>"Hold"
+      </button>
+      <button aria-disabled={not play.can_blink} on.click={play.skip_pairs(1)}>
+        <Icon name={icons.skip_forward}/>"Next pair"
+      </button>
       <button disabled={not play.can_hint} on.click={play.ask_for_hint()}>
         <Icon name={icons.sparkles}/>"Hint"
       </button>
@@ -33,11 +39,7 @@ pub view Controls() {
 view MainButton() {
   live is_won = play.game.is_won()
 
-  <button
-    class="blink"
-    aria-disabled={play.scramble is not none}
-    on.click={if @is_won { play.show_portrait() } else { play.blink() }}
-  >
+  <button class="blink" aria-disabled={play.scramble is not none} on.click={play.press()}>
     <Icon name={if @is_won { icons.image } else { icons.eye_closed }}/>
     if @is_won { "Portrait" } else { "Blink" }
   </button>

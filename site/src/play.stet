@@ -16,7 +16,7 @@ const highest_linked_number = 1_000_000_000
 live saved_album = storage.slot("crown-of-butterflies.album", Album {})
 pub live album = @saved_album.value
 
-pub type Overlay = portrait(Portrait) | album
+pub type Overlay = portrait(Portrait) | album | help
 
 pub var overlay: Overlay? = none
 
@@ -29,6 +29,13 @@ fn linked_number() -> Int? {
 pub var commission = numbered(linked_number() else @album.first_missing(1))
 pub var game = Game(@commission.request)
 pub var orbit = Orbit { size: @game.bank.flock.size }
+
+// A held flock waits, and moves only when the player asks for another pair.
+pub var is_held = Window.matches_media("(prefers-reduced-motion: reduce)")
+
+// A skip takes effect at once, and the picture catches up. It's this many places behind.
+var lag = 0.0
+pub live drawn_orbit = @orbit.advanced(-@lag)
 
 // The scramble that's being shown. The flock waits for it, and the blink counts once it's over.
 pub var scramble: Dance? = none
@@ -61,10 +68,16 @@ pub live can_undo = @scramble is not none or @game.blinks() > 0
 pub live can_hint = @scramble is none and @outlook is :open(_, _)
 pub live can_blink = @scramble is none and not @game.is_won()
 
+// What the main button and the space bar do.
+pub fn press() {
+  if @game.is_won() { show_portrait() } else { blink() }
+}
+
 pub fn blink() {
   if not @can_blink { return }
   @scramble = choreograph(@game.bank, @orbit)
   @scramble_time = 0.0
+  @lag = 0.0
   forget_remarks()
 }
 
@@ -94,7 +107,7 @@ action present_portrait() {
   if @overlay is none { show_portrait() }
 }
 
-pub fn show_portrait() {
+fn show_portrait() {
   portrait = Portrait.earned_by(@game, @commission) else return
   @overlay = :portrait(portrait)
 }
@@ -124,12 +137,27 @@ pub fn start_over() {
   forget_remarks()
 }
 
+pub fn toggle_hold() {
+  @is_held = not @is_held
+  if @is_held { skip_pairs(0) } else { @report = "" }
+}
+
+// Turns the flock until the pair that's this many places on is level under the nose.
+pub fn skip_pairs(count: Int) {
+  if not @can_blink { return }
+  places = F64(@leader + count) + 0.5 - @orbit.turn
+  @orbit = @orbit.advanced(places)
+  @lag += places
+  if @is_held { @report = words.closest(@game.bank, @leader) }
+}
+
 fn pass_time(seconds: F64) {
   if @scramble?.length() is some(length) {
     @scramble_time += seconds
     if @scramble_time >= length { finish_blink() }
-  } else if @overlay is none {
-    @orbit = @orbit.advanced(seconds / seconds_a_pair)
+  } else {
+    @lag = if @lag.abs() < 0.002 { 0.0 } else { @lag * (-12.0 * seconds).exp() }
+    if @overlay is none and not @is_held { @orbit = @orbit.advanced(seconds / seconds_a_pair) }
   }
 }
 

@@ -9,6 +9,7 @@ import ./scenery { Scenery }
 import ./scramble { perch_count }
 import ./species { Perch }
 import ./turtle
+import ./words
 
 const frame = "-420 -385 840 770"
 
@@ -16,7 +17,7 @@ pub view Stage() {
   live lids = if play.scramble is none { 0.0 } else { lids_at(play.scramble_time) }
 
   // The turtle follows the closest pair across, and glances back for the next.
-  live gaze = (play.orbit.turn * tau).sin() * 0.7
+  live gaze = (play.drawn_orbit.turn * tau).sin() * 0.7
 
   // The Blink button does the same for the keyboard.
   <div class="stage" role="presentation" on.click={play.blink()}>
@@ -25,7 +26,12 @@ pub view Stage() {
       <Scenery light={play.commission.light}/>
       <turtle.Body/>
     </svg>
-    <svg class="actors" viewBox={frame} role="img" aria-label="A turtle among butterflies">
+    <svg
+      class="actors"
+      viewBox={frame}
+      role="img"
+      aria-label="A turtle crowned in {words.colors(play.game.bank.crown)}"
+    >
       <turtle.Head lids={@lids} gaze={@gaze}/>
       <Glow size={play.game.bank.flock.size}/>
       <Wishes/>
@@ -82,7 +88,7 @@ view Butterflies() {
       class="flying"
       class.closest={play.can_blink and is_in_pair(@bank, place, play.leader)}
       class.hinted={is_hinted}
-      transform={play.orbit.flier_pose(place).transform()}
+      transform={play.drawn_orbit.flier_pose(place).transform()}
     >
       <circle class="halo" r="56"/>
       <Butterfly species={flier}/>

@@ -32,8 +32,12 @@ pub fn verdict(portrait: Portrait) -> Text {
 }
 
 // The flier at this place and the one behind it.
-pub fn pair(bank: Riverbank, leader: Size) -> Text {
+fn pair(bank: Riverbank, leader: Size) -> Text {
   "{bank.flock[leader].title} and {bank.flock[bank.behind(leader)].title}"
+}
+
+pub fn closest(bank: Riverbank, leader: Size) -> Text {
+  "The flock is holding still, with the {pair(bank, leader)} closest."
 }
 
 pub fn hint(bank: Riverbank, leader: Size, blinks_left: Size) -> Text {

@@ -1,0 +1,61 @@
+// How to play, and the keys that do it.
+import widgets/dialog
+import widgets/shortcuts
+import ./play
+
+pub type Deed = undo | start_over | hint | hold | next_pair | previous_pair | album | help
+
+pub const commands: List<shortcuts.Command<Deed>> = [
+  shortcuts.Command { id: :hold, label: "Hold or free the flock", keys: "f" },
+  shortcuts.Command { id: :next_pair, label: "Next pair", keys: "right" },
+  shortcuts.Command { id: :previous_pair, label: "Previous pair", keys: "left" },
+  shortcuts.Command { id: :undo, label: "Undo", keys: "z" },
+  shortcuts.Command { id: :start_over, label: "Start over", keys: "r" },
+  shortcuts.Command { id: :hint, label: "Hint", keys: "h" },
+  shortcuts.Command { id: :album, label: "Album", keys: "a" },
+  shortcuts.Command { id: :help, label: "How to play", keys: "?" },
+]
+
+pub fn run(deed: Deed) {
+  match deed {
+    :undo => play.undo()
+    :start_over => play.start_over()
+    :hint => play.ask_for_hint()
+    :hold => play.toggle_hold()
+    :next_pair => play.skip_pairs(1)
+    :previous_pair => play.skip_pairs(-1)
+    :album => play.show(:album)
+    :help => play.show(:help)
+  }
+}
+
+pub view HelpDialog() {
+  <dialog.Dialog class="help" aria-label="How to play" on.close={play.show(none)}>
+    <h2 tabindex="-1" autofocus>"How to play"</h2>
+    <p>
+      "Butterflies in the Amazon sip turtles' tears for the salt. Blink at the right moments, and they'll settle into the crown that the painter wants."
+    </p>
+    <ol>
+      <li>
+        <strong>"Blink"</strong>
+        " with the button, the picture or Space. The two drinkers at the eyes change places with the two glowing fliers."
+      </li>
+      <li>
+        <strong>"Each flier heads for its favorite eye."</strong>
+        " If both want the same one, only one can stay, and the other climbs."
+      </li>
+      <li>
+        <strong>"A butterfly bumps only a shyer one,"</strong>
+        " which goes on down its own list of perches. Whoever runs out of favorites takes the eye that's still open."
+      </li>
+      <li>
+        <strong>"Above the eyes, the crown only gets bolder."</strong>
+        " A tag shows the color that a perch still needs. Finish in par for three stars."
+      </li>
+    </ol>
+    <shortcuts.Sheet class="wide-only" commands={commands}/>
+    <div class="choices">
+      <button class="primary" on.click={play.show(none)}>"Back to the river"</button>
+    </div>
+  </dialog.Dialog>
+}
