@@ -25,9 +25,8 @@ p, figure, dl, dd { margin: 0 }
     "stage masthead" auto
     "stage request" auto
     "stage guide" minmax(0, 1fr)
-    "controls guide" auto / minmax(0, 1fr) 400px;
+    "controls guide" auto / minmax(0, 1fr) clamp(320px, 36vw, 400px);
   height: 100dvh;
-  min-height: 560px;
 }
 
 .masthead {
@@ -189,6 +188,8 @@ p, figure, dl, dd { margin: 0 }
 .album h2 { margin: 0; font-size: 1.6rem }
 .album header p { flex: 1; margin: 0; color: var(--faded-ink); white-space: nowrap }
 
+.album .choices { margin-top: 18px }
+
 .tiles { display: grid; grid-template-columns: repeat(auto-fill, minmax(136px, 1fr)); gap: 14px }
 .tile { display: grid; align-content: center; justify-items: center; height: auto; aspect-ratio: 700 / 820; padding: 0; transition: scale .15s }
 .tile:hover { scale: 1.04 }
@@ -203,7 +204,69 @@ p, figure, dl, dd { margin: 0 }
 .help h2 { font-size: 1.6rem; outline: none }
 .help ol { display: grid; gap: 8px; margin: 14px 0; padding-left: 1.4em }
 .help li { margin: 0 }
+.help .shortcuts { display: block; columns: 2; column-gap: 28px }
+.help .shortcuts > * { break-inside: avoid }
 .help .choices { margin-top: 16px }
+
+/* Where the row of buttons is short of room, each has its word under its icon. */
+
+@media (max-width: 1240px) {
+  .controls { column-gap: 6px; padding-inline: 8px }
+  .tools { gap: 0 }
+  .tools button { flex-direction: column; gap: 3px; height: auto; padding: 4px 7px; font-size: .72rem; white-space: nowrap }
+}
+
+/* In a low window, the notebook's drawings shrink. In a very low one, the field guide goes below. */
+
+@media (max-height: 740px) {
+  .sketches svg { max-height: 15vh }
+  .guide li { padding-block: 4px }
+  .favorites { max-width: 84px }
+  .specimen { width: 44px }
+}
+
+@media (max-height: 520px) {
+  .game {
+    grid-template:
+      "stage masthead" auto
+      "stage request" minmax(0, 1fr)
+      "controls request" auto
+      "guide guide" auto / minmax(0, 1fr) 300px;
+    height: auto;
+  }
+
+  .stage { min-height: calc(100svh - 104px) }
+  .masthead h1 { font-size: .85rem }
+  .request { align-content: start }
+  .sketches svg { max-height: none }
+  .blink { min-width: 7rem; height: 44px }
+  .guide ol { grid-template-columns: repeat(auto-fill, minmax(145px, 1fr)) }
+}
+
+/* On an upright phone or tablet, the request goes above the picture and the field guide below. */
+
+@media (max-width: 700px), (max-width: 1000px) and (orientation: portrait) {
+  .game {
+    grid-template: "masthead" auto "request" auto "stage" auto "controls" auto "guide" auto / minmax(0, 1fr);
+    height: auto;
+  }
+
+  .masthead { margin: 0 12px; padding: 2px 0 }
+  .masthead h1 { font-size: 1rem }
+  .request { grid-template-columns: minmax(0, 1fr) auto; gap: 6px; padding: 8px 12px }
+  .request h2 { font-size: 1.25rem }
+  .advice { font-size: .82rem }
+  .sketches svg { max-height: 13svh }
+  .request h2, .advice { grid-column: 1 / -1 }
+  .tally { flex-direction: column; justify-content: center; padding: 0 0 0 4px }
+  .tally div { justify-content: space-between }
+  .stage { height: clamp(280px, 100svh - 410px, 100vw) }
+  .controls { grid-template-columns: auto minmax(0, 1fr) auto; row-gap: 4px; padding: 6px 4px 10px }
+  .status-line { display: grid; align-content: center; min-height: 2.8em; padding-inline: 8px; font-size: .82rem }
+  .blink { justify-self: center; width: 100%; min-width: 0; max-width: 14rem; padding: 0; font-size: 1.1rem }
+  .guide { margin: 0; padding-inline: 12px }
+  .guide ol { grid-template-columns: repeat(auto-fill, minmax(145px, 1fr)) }
+}
 
 @media (prefers-reduced-motion: reduce) {
   .game .wings, .game .splash, .portrait > svg { animation: none }

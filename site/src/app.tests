@@ -187,7 +187,9 @@ test "a blink that spoils the crown is pointed out at once, and Undo mends it" {
     == "The Sulphur on the left crest will never give way to a White. Undo, and try another pair."
   expect tab.count(css(".spoiled")) == 1 and tab.is_disabled("Hint")
   tab.click("Undo")
-  expect status(tab) == "" and tab.count(css(".spoiled")) == 0 and not tab.is_disabled("Hint")
+  expect status(tab).starts_with("Blink, and")
+    and tab.count(css(".spoiled")) == 0
+    and not tab.is_disabled("Hint")
 }
 
 test "a link opens its crown, and one that names no crown opens the first" {
@@ -221,4 +223,16 @@ test "the last commission leads on to a wild crown, which the hints can finish i
 
   wait(1s)
   expect tab.texts(css("#portrait text"))[1] == "★★★"
+}
+
+test "the page fits a phone, with the request, the turtle and the Blink button all in view" {
+  tab = open_game("/?crown=8")
+  for (width, height) in [(360, 700), (844, 390), (1024, 680)] {
+    tab.resize(width, height)
+    expect not tab.overflows_horizontally(css("html"))
+    for part in [".wanted", ".stage", ".blink"] {
+      box = tab.bounding_box(css(part))
+      expect box.y >= 0.0 and box.y + box.height <= F64(height)
+    }
+  }
 }

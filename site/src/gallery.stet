@@ -17,9 +17,6 @@ pub view AlbumDialog() {
     <header>
       <h2>"Album"</h2>
       <p>"{@portraits}, {play.album.stars().with_noun("star", "stars")}"</p>
-      <button on.click={play.begin_after(@listed.size)}>
-        <Icon name={icons.dices}/>"A wild crown"
-      </button>
       <button class="icon" aria-label="Close" on.click={play.show(none)}>
         <Icon name={icons.x}/>
       </button>
@@ -33,6 +30,11 @@ pub view AlbumDialog() {
         }
       }
       for portrait in @wild key portrait.number { <Earned portrait={portrait}/> }
+    </div>
+    <div class="choices">
+      <button on.click={play.begin_after(@listed.size)}>
+        <Icon name={icons.dices}/>"A wild crown"
+      </button>
     </div>
   </dialog.Dialog>
 }

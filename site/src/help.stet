@@ -38,7 +38,7 @@ pub view HelpDialog() {
     <ol>
       <li>
         <strong>"Blink"</strong>
-        " with the button, the picture or Space. The two drinkers at the eyes change places with the two glowing fliers."
+        " with the button, the picture or Space. The two drinkers at the eyes join the flock, and the two glowing fliers come in."
       </li>
       <li>
         <strong>"Each flier heads for its favorite eye."</strong>
@@ -53,7 +53,7 @@ pub view HelpDialog() {
         " A tag shows the color that a perch still needs. Finish in par for three stars."
       </li>
     </ol>
-    <shortcuts.Sheet class="wide-only" commands={commands}/>
+    <div class="wide-only"><shortcuts.Sheet commands={commands}/></div>
     <div class="choices">
       <button class="primary" on.click={play.show(none)}>"Back to the river"</button>
     </div>

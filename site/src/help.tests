@@ -15,7 +15,13 @@ test "a held flock stays put, and steps round in either direction" {
   expect status(tab) == "The flock is holding still, with the White and Sulphur closest."
   tab.click("Hold")
   wait(1.6s)
-  expect closest(tab) == "YW" and status(tab) == ""
+  expect closest(tab) == "YW" and status(tab).starts_with("Blink, and")
+}
+
+test "twins in the glow are called a pair" {
+  tab = open_game("/?crown=3")
+  tab.click("Hold")
+  expect status(tab) == "The flock is holding still, with the pair of Julias closest."
 }
 
 test "a crown can be made from the keyboard, with no wait between a skip and a blink" {

@@ -57,6 +57,7 @@ pub live status = match @outlook {
   :spoiled(perch) => words.spoiled(@game, perch)
   :stuck => words.stuck
   :open(leader, blinks_left) if @wants_hint => words.hint(@game.bank, leader, blinks_left)
+  :open(_, _) if @report.is_empty() and not @can_undo => words.invitation
   else => @report
 }
 

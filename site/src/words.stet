@@ -33,7 +33,8 @@ pub fn verdict(portrait: Portrait) -> Text {
 
 // The flier at this place and the one behind it.
 fn pair(bank: Riverbank, leader: Size) -> Text {
-  "{bank.flock[leader].title} and {bank.flock[bank.behind(leader)].title}"
+  (ahead, behind) = (bank.flock[leader], bank.flock[bank.behind(leader)])
+  if ahead == behind { "pair of {ahead.title}s" } else { "{ahead.title} and {behind.title}" }
 }
 
 pub fn closest(bank: Riverbank, leader: Size) -> Text {
@@ -52,3 +53,5 @@ pub fn spoiled(game: Game, perch: Perch) -> Text {
 }
 
 pub const stuck = "No blinks can make the crown from here. Undo, and try another pair."
+
+pub const invitation = "Blink, and the drinkers fly off as the two glowing fliers come in."
