@@ -42,6 +42,8 @@ p, figure, dl, dd { margin: 0 }
 .masthead h1 { font-size: 1.1rem; font-style: italic; font-weight: 500 }
 
 .masthead nav { display: flex; margin-right: -8px }
+.masthead button { color: var(--ink) }
+.masthead button:not(:hover) { background: none; box-shadow: none }
 
 /* The picture */
 

@@ -1,6 +1,7 @@
 // A game in which a turtle blinks to arrange the butterflies on its head.
 import icons { Icon }
 import widgets/shortcuts
+import ./chimes
 import ./controls { Controls }
 import ./field_guide { FieldGuide }
 import ./gallery { AlbumDialog }
@@ -24,22 +25,7 @@ view Page() {
   }
 
   <main class="game light" on.keydown={press_key(event)}>
-    <header class="masthead">
-      <h1>"A Crown of Butterflies"</h1>
-      <nav on.mousedown.prevent={}>
-        <button class="ghost" on.click={play.show(:album)}>
-          <Icon name={icons.images}/>"Album"
-        </button>
-        <button
-          class="ghost icon"
-          aria-label="How to play"
-          title="How to play"
-          on.click={play.show(:help)}
-        >
-          <Icon name={icons.circle_help}/>
-        </button>
-      </nav>
-    </header>
+    <Masthead/>
     <RequestCard/>
     <Stage/>
     <Controls/>
@@ -51,4 +37,25 @@ view Page() {
       none => {}
     }
   </main>
+}
+
+view Masthead() {
+  <header class="masthead">
+    <h1>"A Crown of Butterflies"</h1>
+    // As with the buttons under the picture, a click leaves the focus where it was.
+    <nav on.mousedown.prevent={}>
+      <button class="ghost" on.click={play.show(:album)}><Icon name={icons.images}/>"Album"</button>
+      <button
+        class="ghost icon"
+        aria-label="Sound"
+        aria-pressed={chimes.is_on}
+        on.click={chimes.toggle()}
+      >
+        <Icon name={if chimes.is_on { icons.volume_2 } else { icons.volume_x }}/>
+      </button>
+      <button class="ghost icon" aria-label="How to play" on.click={play.show(:help)}>
+        <Icon name={icons.circle_help}/>
+      </button>
+    </nav>
+  </header>
 }

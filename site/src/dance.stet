@@ -115,6 +115,10 @@ fn Dance.last_arrival_time(self) -> F64 { @arrivals.last()?.time else 0.0 }
 
 pub fn Dance.length(self) -> F64 { @last_arrival_time() + rest_at_end }
 
+pub fn Dance.arrivals_between(self, from: F64, to: F64) -> List<Arrival> {
+  @arrivals.filter(arrival => from < arrival.time <= to)
+}
+
 // How far the eyes are shut, from 0 to 1.
 pub fn lids_at(time: F64) -> F64 {
   min(time / lift_time, (lids_reopen_time - time) / 0.2).clamp(0.0, 1.0)

@@ -29,3 +29,14 @@ test "a dance starts where the butterflies were, and leaves them where the rules
 test "the lids shut, and are open again before the first flier lands" {
   expect [0.0, 0.2, 0.5, 3.0].map(time => lids_at(time)) == [0.0, 1.0, 0.0, 0.0]
 }
+
+test "frame after frame, each arrival is heard just once" {
+  dance = choreograph(Riverbank.spelled("WWWWWWW", "BGWWW"), Orbit { size: 5 })
+  times = [0.0, dance.arrivals[0].time, 1.5, 1.6, dance.length()]
+  var heard = List<Arrival>()
+  for at in 1..times.size {
+    heard.extend(dance.arrivals_between(times[at - 1], times[at]))
+  }
+
+  expect heard == dance.arrivals
+}

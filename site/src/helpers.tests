@@ -2,10 +2,12 @@
 import test_tabs { BrowserTab, becomes_true, css, open_tab, wait }
 import ./species { Species }
 
-// Fewer frames make a test quicker, and the game keeps the same time.
+// Fewer frames make a test quicker, and the game keeps the same time. The sound is turned off,
+// since it would move every test to a real browser.
 pub fn open_game(address: Str = "/") -> BrowserTab {
   tab = open_tab(address)
   tab.set_frame_rate(10)
+  tab.store(:local, "crown-of-butterflies.sound", "false")
   tab
 }
 

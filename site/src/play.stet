@@ -2,6 +2,7 @@
 import router
 import storage
 import ./album { Album, Portrait }
+import ./chimes
 import ./dance { Dance, choreograph }
 import ./game { Game }
 import ./layout { Orbit }
@@ -80,6 +81,7 @@ pub fn blink() {
   @scramble_time = 0.0
   @lag = 0.0
   forget_remarks()
+  chimes.blink()
 }
 
 fn forget_remarks() {
@@ -97,6 +99,7 @@ fn finish_blink() {
   @report = words.report(finished)
   portrait = Portrait.earned_by(@game, @commission) else return
   @saved_album.change(it => it.add(portrait))
+  chimes.fanfare()
   present_portrait()
 }
 
@@ -152,14 +155,17 @@ pub fn skip_pairs(count: Int) {
   if @is_held { @report = words.closest(@game.bank, @leader) }
 }
 
-fn pass_time(seconds: F64) {
-  if @scramble?.length() is some(length) {
-    @scramble_time += seconds
-    if @scramble_time >= length { finish_blink() }
-  } else {
-    @lag = if @lag.abs() < 0.002 { 0.0 } else { @lag * (-12.0 * seconds).exp() }
-    if @overlay is none and not @is_held { @orbit = @orbit.advanced(seconds / seconds_a_pair) }
-  }
+fn advance_scramble(seconds: F64) {
+  dance = @scramble else return
+  until = @scramble_time + seconds
+  for arrival in dance.arrivals_between(@scramble_time, until) { chimes.arrive(arrival) }
+  @scramble_time = until
+  if until >= dance.length() { finish_blink() }
+}
+
+fn advance_flock(seconds: F64) {
+  @lag = if @lag.abs() < 0.002 { 0.0 } else { @lag * (-12.0 * seconds).exp() }
+  if @overlay is none and not @is_held { @orbit = @orbit.advanced(seconds / seconds_a_pair) }
 }
 
 task animate {
@@ -168,7 +174,8 @@ task animate {
     now = await Window.next_frame()
 
     // A hidden tab gets no frames, so a long gap counts as a short one.
-    pass_time(min(now - last_frame, 100.0) / 1000.0)
+    seconds = min(now - last_frame, 100.0) / 1000.0
     last_frame = now
+    if @scramble is none { advance_flock(seconds) } else { advance_scramble(seconds) }
   }
 }
