@@ -236,3 +236,13 @@ test "the page fits a phone, with the request, the turtle and the Blink button a
     }
   }
 }
+
+test "pressing things at random breaks nothing" {
+  set_time_limit(120s)
+  tab = open_game()
+  for _ in 0..6 {
+    tab.run_random_steps(12)
+    wait(2s)
+    expect tab.count(css(".actors [data-species]")) >= 12
+  }
+}

@@ -1,5 +1,5 @@
 import test_tabs { css }
-import ./helpers { heading, letters, open_game, tally, win_with }
+import ./helpers { finish_scramble, heading, letters, open_game, tally, win_with }
 
 with test_tabs
 
@@ -25,6 +25,10 @@ test "the album keeps each crown's best portrait" {
   tab.click("See The Quarrel, 2 stars")
   expect letters(tab, ".painted") == "BYWGWYW"
   expect tab.is_visible("Crowned in 2 blinks. It can be done in 1.")
+  tab.click("Play again")
+  tab.press("space")
+  finish_scramble(tab)
+  expect heading(tab) == "No. 2 The Quarrel" and tally(tab)[1] == "1"
 }
 
 test "portraits that are earned in two tabs at once both reach the album" {

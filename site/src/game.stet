@@ -34,6 +34,8 @@ pub fn Game.blink(edit self, leader: Size) -> Blink? {
     some(blink) => @bank == blink.after and @history == old @history + [old @bank]
   }
 
+  claim result is none or result == (old @bank).blink(leader)
+
   if @is_won() { return none }
   blink = @bank.blink(leader)
   @history.push(@bank)

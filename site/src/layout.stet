@@ -12,8 +12,6 @@ pub fn Pose.transform(self) -> Text {
 
 pub fn Pose.distance_to(self, other: Pose) -> F64 { (@x - other.x).hypot(@y - other.y) }
 
-pub const nose = Pose { x: 0.0, y: 56.0 }
-
 // Those above the eyes fan outward like a tiara, and the two drinkers face the eyes.
 pub table perch_pose(perch: Perch) -> Pose {
   :left_eye    => Pose { x: -156.0, y: 46.0, angle: 58.0 }

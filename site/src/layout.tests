@@ -1,3 +1,6 @@
+// The turtle's nostrils are drawn here.
+const nose = Pose { x: 0.0, y: 56.0 }
+
 test "the leader and the flier behind it really are the two closest to the nose" {
   size = each(5..=8)
   for step in 0..size * 20 {

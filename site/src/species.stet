@@ -52,7 +52,8 @@ pub fn Species.favorite_after(self, perch: Perch) -> Perch? {
     (result == @favorites()[rank]) == (perch == @favorites()[rank - 1])
   }
 
-  claim result != @favorite_eye()
+  claim (result is none)
+    == (perch == @favorites()[favorite_count - 1] or not @favorites().has(perch))
 
   rank = try @favorites().find(perch)
   @favorites().get(rank + 1)
