@@ -1,6 +1,7 @@
 // A game in which a turtle blinks to arrange the butterflies on its head.
 import icons { Icon }
 import widgets/shortcuts
+import widgets/tooltips
 import ./chimes
 import ./controls { Controls }
 import ./field_guide { FieldGuide }
@@ -30,6 +31,7 @@ view Page() {
     <Stage/>
     <Controls/>
     <FieldGuide/>
+    <tooltips.Tooltips/>
     match play.overlay {
       :portrait(portrait) => <PortraitDialog portrait={portrait}/>
       :album => <AlbumDialog/>
@@ -48,12 +50,19 @@ view Masthead() {
       <button
         class="ghost icon"
         aria-label="Sound"
+        data-tip="Sound"
         aria-pressed={chimes.is_on}
         on.click={chimes.toggle()}
       >
         <Icon name={if chimes.is_on { icons.volume_2 } else { icons.volume_x }}/>
       </button>
-      <button class="ghost icon" aria-label="How to play" on.click={play.show(:help)}>
+      <button
+        class="ghost icon"
+        aria-label="How to play"
+        data-tip="How to play"
+        data-tip-keys="?"
+        on.click={play.show(:help)}
+      >
         <Icon name={icons.circle_help}/>
       </button>
     </nav>

@@ -12,23 +12,45 @@ pub view Controls() {
       <button
         class.urged={play.outlook.is_hopeless()}
         disabled={not play.can_undo}
+        data-tip="Take back a blink"
+        data-tip-keys="Z"
         on.click={play.undo()}
       >
         <Icon name={icons.undo_2}/>"Undo"
       </button>
-      <button disabled={not play.can_undo} on.click={play.start_over()}>
+      <button
+        disabled={not play.can_undo}
+        data-tip="Take back every blink"
+        data-tip-keys="R"
+        on.click={play.start_over()}
+      >
         <Icon name={icons.rotate_ccw}/>"Start over"
       </button>
     </div>
     <MainButton/>
     <div class="tools helps">
-      <button aria-pressed={play.is_held} on.click={play.toggle_hold()}>
+      <button
+        aria-pressed={play.is_held}
+        data-tip="Keep the flock still"
+        data-tip-keys="F"
+        on.click={play.toggle_hold()}
+      >
         <Icon name={icons.pause}/>"Hold"
       </button>
-      <button aria-disabled={not play.can_blink} on.click={play.skip_pairs(1)}>
+      <button
+        aria-disabled={not play.can_blink}
+        data-tip="Skip ahead"
+        data-tip-keys="→"
+        on.click={play.skip_pairs(1)}
+      >
         <Icon name={icons.skip_forward}/>"Next pair"
       </button>
-      <button disabled={not play.can_hint} on.click={play.ask_for_hint()}>
+      <button
+        disabled={not play.can_hint}
+        data-tip="Star the best pair"
+        data-tip-keys="H"
+        on.click={play.ask_for_hint()}
+      >
         <Icon name={icons.sparkles}/>"Hint"
       </button>
     </div>
