@@ -42,21 +42,21 @@ fn search(start: Riverbank, wanted: Crown) -> List<Size>? {
 
 // The flock is a circle, so riverbanks that differ only in how far it has turned offer the same
 // blinks. They get the same fingerprint.
-fn fingerprint(bank: Riverbank) -> List<Species> {
-  size = bank.flock.size
-  twice = bank.flock + bank.flock
-  var first = 0
-  for turn in 1..size {
-    if comes_before(twice[turn..turn + size], twice[first..first + size]) { first = turn }
+fn fingerprint(bank: Riverbank) -> Int {
+  crown = with_digits(0, bank.crown)
+  var least = Int.max_value()
+  for turn in 0..bank.flock.size {
+    least = min(least, with_digits(with_digits(crown, bank.flock[turn..]), bank.flock[..turn]))
   }
 
-  bank.crown[..] + twice[first..first + size]
+  least
 }
 
-fn comes_before(these: [Species], those: [Species]) -> Bool {
-  for at, kind in these {
-    if kind != those[at] { return kind.boldness < those[at].boldness }
-  }
+const species_count = Species.all.size
 
-  false
+// Appends a digit for each butterfly. An Int has room for 24, and no riverbank has more than 14.
+fn with_digits(number: Int, butterflies: [Species]) -> Int {
+  var longer = number
+  for butterfly in butterflies { longer = longer * species_count + Int(butterfly) }
+  longer
 }
