@@ -214,6 +214,7 @@ p, figure, dl, dd { margin: 0 }
 
 @media (max-width: 1240px) {
   .controls { column-gap: 6px; padding-inline: 8px }
+  .status-line { display: grid; align-content: center; min-height: 2.8em; font-size: .85rem }
   .tools { gap: 0 }
   .tools button { flex-direction: column; gap: 3px; height: auto; padding: 4px 7px; font-size: .72rem; white-space: nowrap }
 }
@@ -237,7 +238,7 @@ p, figure, dl, dd { margin: 0 }
     height: auto;
   }
 
-  .stage { min-height: calc(100svh - 104px) }
+  .stage { min-height: calc(100svh - 116px) }
   .masthead h1 { font-size: .85rem }
   .request { align-content: start }
   .sketches svg { max-height: none }
@@ -264,7 +265,7 @@ p, figure, dl, dd { margin: 0 }
   .tally div { justify-content: space-between }
   .stage { height: clamp(280px, 100svh - 410px, 100vw) }
   .controls { grid-template-columns: auto minmax(0, 1fr) auto; row-gap: 4px; padding: 6px 4px 10px }
-  .status-line { display: grid; align-content: center; min-height: 2.8em; padding-inline: 8px; font-size: .82rem }
+  .status-line { padding-inline: 8px; font-size: .82rem }
   .blink { justify-self: center; width: 100%; min-width: 0; max-width: 14rem; padding: 0; font-size: 1.1rem }
   .guide { margin: 0; padding-inline: 12px }
   .guide ol { grid-template-columns: repeat(auto-fill, minmax(145px, 1fr)) }

@@ -53,14 +53,14 @@ pub fn commissions() -> List<Commission> {
     Commission {
       number: 6,
       title: "Emerald Wings",
-      advice: "A Malachite likes the top best, but a Morpho can bump it from there to a brow.",
+      advice: "A Malachite climbs to the top first, but a Morpho can bump it from there to a brow.",
       light: :noon,
       request: request("WYWYWYW", "BWGBGB", [2, 5, 4, 0]),
     },
     Commission {
       number: 7,
       title: "Orchid Stripes",
-      advice: "A Purplewing only reaches the top once both brows are taken.",
+      advice: "A climbing Purplewing tries both brows before it tries the top.",
       light: :golden,
       request: request("PWYWYWP", "OWWOPPP", [3, 3, 4, 1]),
     },
