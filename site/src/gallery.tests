@@ -55,3 +55,17 @@ test "an album that can't be read counts as empty" {
   tab.reload()
   expect heading(tab) == "No. 1 First Light"
 }
+
+test "a wild crown's portrait is kept after the commissions, and the next wild crown is a new one" {
+  tab = open_game()
+  crown = `["white", "white", "julia", "morpho", "julia", "white", "white"]`
+  portrait = `{"number": 13, "title": "Misty Halo", "light": "dusk", "crown": `
+    + crown
+    + `, "blinks": 9, "par": 5}`
+  tab.store(:local, "crown-of-butterflies.album", `{"portraits": [[13, ` + portrait + "]]}")
+  tab.click("Album")
+  expect tab.is_visible("1 portrait, 1 star") and letters(tab, ".painted") == "WWOBOWW"
+  expect tab.attribute(css(".tile:nth-child(13)"), "aria-label") == "See Misty Halo, 1 star"
+  tab.click("A wild crown")
+  expect heading(tab).starts_with("No. 14 ")
+}
