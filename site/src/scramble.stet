@@ -114,6 +114,8 @@ pub fn settle(edit seats: Seats, flier: Species) -> List<Visit> {
     decreases (seeker.boldness, tries_left(seats, seeker, perch))
     invariant seats[Int(Perch.left_eye)] is none or seats[Int(Perch.right_eye)] is none
     invariant seeker.favorites().has(perch) or seats[Int(perch)] is none
+
+    // The visits so far are a true record, and a chain that leads up to this seeker and this perch.
     invariant is_truthful(old seats, visits)
     invariant seats[..] == seats_after(old seats, visits)
     invariant every i in 1..visits.size { follows(visits[i], visits[i - 1]) }
@@ -128,6 +130,7 @@ pub fn settle(edit seats: Seats, flier: Species) -> List<Visit> {
         }
     }
 
+    // Every butterfly but the seeker is on a perch.
     invariant seats.count(seat => seat is none) == (old seats).count(seat => seat is none)
     invariant every kind: Species {
       seats.count(seat => seat == kind) + Int(seeker == kind)
