@@ -1,5 +1,5 @@
 // A crown that the player is asked for.
-import ./riverbank { Crown, Riverbank }
+import ./riverbank { Crown, Riverbank, is_route, played }
 import ./species { Perch }
 
 pub type Request {
@@ -8,11 +8,12 @@ pub type Request {
   pub readonly wanted: Crown,
 }
   // Every requested crown comes from a sequence of blinks that has been played.
-  claim @start.can_follow(@route) and @start.after(@route).crown == @wanted
+  claim is_route(@start, @route) and played(@start, @route).crown == @wanted
 
 // Plays the route, and asks for whatever crown comes of it. There's no other way to make a request.
 pub fn Request.new(take start: Riverbank, take route: List<Size>) -> Request {
   require start.can_follow(route)
+  claim result.start == old start and result.route == old route
 
   wanted = start.after(route).crown
   Request { start, route, wanted }

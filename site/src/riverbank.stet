@@ -1,5 +1,5 @@
 // Where every butterfly is between blinks, and what a blink does to them.
-import ./scramble { Seats, Visit, is_chain, is_truthful, perch_count, seats_after, settle }
+import ./scramble { Seats, Visit, is_chain, is_truthful, perch_count, seats_after, settle, settled }
 import ./species { Perch, Species }
 
 // The butterfly on each perch, in the order of `Perch`. Between blinks, every perch has just one.
@@ -38,6 +38,27 @@ pub spec fn is_as_bold(later: Riverbank, earlier: Riverbank) -> Bool {
   }
 }
 
+// The crown once its drinkers have left, and these two fliers have come in, one after the other.
+pub spec fn crown_after(crown: Crown, first: Species, second: Species) -> Crown {
+  halfway = settled(with_eyes_open(crown), first, first.favorite_eye())
+  seats = settled(halfway, second, second.favorite_eye())
+  [some(a), some(b), some(c), some(d), some(e), some(f), some(g)] = seats else return crown
+  [a, b, c, d, e, f, g]
+}
+
+// What the rules say that a blink leaves. `Riverbank.blink` is proved to agree.
+pub spec fn blinked(bank: Riverbank, leader: Size) -> Riverbank {
+  require leader < bank.flock.size
+
+  follower = bank.behind(leader)
+  Riverbank {
+    crown: crown_after(bank.crown, bank.flock[leader], bank.flock[follower]),
+    flock: bank.flock
+      .with_item_at(leader, bank.sitter(:left_eye))
+      .with_item_at(follower, bank.sitter(:right_eye)),
+  }
+}
+
 // Blinks while the closest fliers are the one at `leader` and the one behind it. They swap places
 // with the drinkers at the eyes, and then scramble for perches, the leader first.
 pub fn Riverbank.blink(self, leader: Size) -> Blink {
@@ -46,6 +67,7 @@ pub fn Riverbank.blink(self, leader: Size) -> Blink {
   spec halfway = seats_after(opened, result.first_chain)
   claim never panics
   claim terminates
+  claim result.after == blinked(self, leader)
   claim has_same_butterflies(result.after, self)
   claim is_as_bold(result.after, self)
   claim is_chain(result.first_chain, @flock[leader]) and is_truthful(opened, result.first_chain)
@@ -116,8 +138,23 @@ fn filled(seats: Seats) -> Crown {
 }
 
 // A blink is known by its leader's place, so a route is a list of those.
+pub spec fn is_route(start: Riverbank, route: [Size]) -> Bool {
+  every leader in route { leader < start.flock.size }
+}
+
 pub fn Riverbank.can_follow(self, route: [Size]) -> Bool {
+  claim result == is_route(self, route)
+
   route.all(leader => leader < @flock.size)
+}
+
+// Where a route leads: its last blink is made on the riverbank that all the others leave.
+pub spec fn played(start: Riverbank, route: [Size]) -> Riverbank {
+  require is_route(start, route)
+  claim result.flock.size == start.flock.size
+
+  last = route.last() else return start
+  blinked(played(start, route[..route.size - 1]), last)
 }
 
 // The riverbank after each blink of the route in turn.
@@ -125,6 +162,7 @@ pub fn Riverbank.after(self, route: [Size]) -> Riverbank {
   require @can_follow(route)
   claim never panics except ["deep recursion"]
   claim terminates
+  claim result == played(self, route)
   claim has_same_butterflies(result, self)
   claim is_as_bold(result, self)
 

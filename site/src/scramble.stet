@@ -72,6 +72,29 @@ pub spec fn is_truthful(seats: [Species?], visits: [Visit]) -> Bool {
   }
 }
 
+// The rule of the scramble, in full: the seats once this seeker, and all that it bumps, have
+// landed. `favorite` is the perch that it tries next, or none if it has run out.
+pub spec fn settled(seats: [Species?], seeker: Species, favorite: Perch?) -> [Species?] {
+  require seats.size == perch_count
+  decreases (seeker.boldness, favorites_left(seeker, favorite))
+  claim result.size == perch_count
+
+  open_eye: Perch = if seats[Int(Perch.left_eye)] is none { :left_eye } else { :right_eye }
+  perch = favorite else return seats.with_item_at(Int(open_eye), seeker)
+  taken = seats.with_item_at(Int(perch), seeker)
+  sitter = seats[Int(perch)] else return taken
+  if sitter.boldness < seeker.boldness {
+    settled(taken, sitter, sitter.favorite_after(perch))
+  } else {
+    settled(seats, seeker, seeker.favorite_after(perch))
+  }
+}
+
+spec fn favorites_left(seeker: Species, favorite: Perch?) -> Int {
+  perch = favorite else return 0
+  favorite_count - (seeker.favorites().find(perch) else -1)
+}
+
 pub spec fn boldness_on(seats: Seats, perch: Perch) -> Int { seats[Int(perch)]?.boldness else 0 }
 
 fn try_perch(edit seats: Seats, visitor: Species, perch: Perch) -> Visit {
@@ -99,6 +122,7 @@ spec fn tries_left(seats: Seats, seeker: Species, perch: Perch) -> Int {
 pub fn settle(edit seats: Seats, flier: Species) -> List<Visit> {
   proved require seats[Int(Perch.left_eye)] is none or seats[Int(Perch.right_eye)] is none
   claim terminates
+  claim seats[..] == settled(old seats, flier, flier.favorite_eye())
   claim is_chain(result, flier)
   claim is_truthful(old seats, result)
   claim seats[..] == seats_after(old seats, result)
@@ -114,6 +138,7 @@ pub fn settle(edit seats: Seats, flier: Species) -> List<Visit> {
     decreases (seeker.boldness, tries_left(seats, seeker, perch))
     invariant seats[Int(Perch.left_eye)] is none or seats[Int(Perch.right_eye)] is none
     invariant seeker.favorites().has(perch) or seats[Int(perch)] is none
+    invariant settled(seats, seeker, perch) == settled(old seats, flier, flier.favorite_eye())
 
     // The visits so far are a true record, and a chain that leads up to this seeker and this perch.
     invariant is_truthful(old seats, visits)
