@@ -205,6 +205,14 @@ test "a crown that's out of reach for a less plain reason is pointed out too" {
   expect status(tab) == "No blinks can make the crown from here. Undo, and try another pair."
 }
 
+test "a crown that's further away than its par still gets a hint" {
+  tab = open_game("/?crown=12")
+  blink_at(tab, 2)
+  expect status(tab) == "Purplewing takes the right eye and Malachite the left eye."
+  tab.click("Hint")
+  expect status(tab).ends_with("The crown is 8 blinks away.")
+}
+
 test "the last commission leads on to a wild crown, which the hints can finish in par" {
   set_time_limit(120s)
   tab = open_game("/?crown=12")

@@ -1,5 +1,5 @@
 // A crown that the player is asked for.
-import ./riverbank { Crown, Riverbank, is_route, played }
+import ./riverbank { Crown, Riverbank, leads_to }
 import ./species { Perch }
 
 pub type Request {
@@ -8,7 +8,7 @@ pub type Request {
   pub readonly wanted: Crown,
 }
   // Every requested crown comes from a sequence of blinks that has been played.
-  claim is_route(@start, @route) and played(@start, @route).crown == @wanted
+  claim leads_to(@start, @route, @wanted)
 
 // Plays the route, and asks for whatever crown comes of it. There's no other way to make a request.
 pub fn Request.new(take start: Riverbank, take route: List<Size>) -> Request {
@@ -22,8 +22,22 @@ pub fn Request.new(take start: Riverbank, take route: List<Size>) -> Request {
 // How many blinks the page itself needed.
 pub fn Request.par(self) -> Size { @route.size }
 
+pub spec fn is_spoiled_at(bank: Riverbank, wanted: Crown, perch: Perch) -> Bool {
+  perch is not :left_eye | :right_eye
+    and bank.crown[Int(perch)].boldness > wanted[Int(perch)].boldness
+}
+
+pub spec fn is_spoiled(bank: Riverbank, wanted: Crown) -> Bool {
+  any perch: Perch { is_spoiled_at(bank, wanted, perch) }
+}
+
 // A perch above the eyes whose butterfly is bolder than the one that's wanted there.
 pub fn spoiled_perch(bank: Riverbank, wanted: Crown) -> Perch? {
+  claim match result {
+    some(perch) => is_spoiled_at(bank, wanted, perch)
+    none => not is_spoiled(bank, wanted)
+  }
+
   Perch.all.first_where(
     perch => not perch.is_eye() and bank.sitter(perch).boldness > wanted[Int(perch)].boldness
   )

@@ -49,6 +49,8 @@ pub spec fn crown_after(crown: Crown, first: Species, second: Species) -> Crown 
 // What the rules say that a blink leaves. `Riverbank.blink` is proved to agree.
 pub spec fn blinked(bank: Riverbank, leader: Size) -> Riverbank {
   require leader < bank.flock.size
+  claim result.flock.size == bank.flock.size
+  claim is_as_bold(result, bank)
 
   follower = bank.behind(leader)
   Riverbank {
@@ -155,6 +157,10 @@ pub spec fn played(start: Riverbank, route: [Size]) -> Riverbank {
 
   last = route.last() else return start
   blinked(played(start, route[..route.size - 1]), last)
+}
+
+pub spec fn leads_to(start: Riverbank, route: [Size], crown: Crown) -> Bool {
+  is_route(start, route) and played(start, route).crown == crown
 }
 
 // The riverbank after each blink of the route in turn.

@@ -78,6 +78,9 @@ pub spec fn settled(seats: [Species?], seeker: Species, favorite: Perch?) -> [Sp
   require seats.size == perch_count
   decreases (seeker.boldness, favorites_left(seeker, favorite))
   claim result.size == perch_count
+  claim every at in 1..perch_count - 1 {
+    (result[at]?.boldness else 0) >= (seats[at]?.boldness else 0)
+  }
 
   open_eye: Perch = if seats[Int(Perch.left_eye)] is none { :left_eye } else { :right_eye }
   perch = favorite else return seats.with_item_at(Int(open_eye), seeker)

@@ -1,31 +1,57 @@
 // Finds the fewest blinks that lead to a crown, by trying every blink, breadth first.
-import ./request { spoiled_perch }
-import ./riverbank { Crown, Riverbank }
+import ./request { is_spoiled, spoiled_perch }
+import ./riverbank { Crown, Riverbank, blinked, is_route, leads_to, played }
+import ./scramble { perch_count }
 import ./species { Species }
+
+part proofs/search
 
 // A riverbank that the search has reached, and the way there.
 data Lead { bank: Riverbank, route: List<Size> }
 
 // Returns none if no sequence of blinks leads to that crown.
 pub fn shortest_route(start: Riverbank, wanted: Crown) -> List<Size>? {
-  claim if result is some(route) {
-    start.can_follow(route) and start.after(route).crown == wanted
+  claim if result is some(route) { leads_to(start, route, wanted) }
+
+  // It never gives up on a crown that can be made, and no route is shorter than the one it finds.
+  claim every other: List<Size> {
+    if leads_to(start, other, wanted) { result is some(route) and route.size <= other.size }
+  } by {
+    by_way_of(start, other, wanted, 0)
+    prove is_fewest(start, wanted, fewest(start, wanted, other.size))
   }
 
-  route = try search(start, wanted)
-  is_sound = start.can_follow(route) and start.after(route).crown == wanted
-  if not is_sound { panic("the search found a route that leads somewhere else") }
-  route
+  search(start, wanted)
 }
 
 fn search(start: Riverbank, wanted: Crown) -> List<Size>? {
+  claim if result is some(route) { leads_to(start, route, wanted) }
+  claim every blinks: Size {
+    if is_fewest(start, wanted, blinks) { result is some(route) and route.size <= blinks }
+  }
+
   if start.crown == wanted { return [] }
   var seen = Set.of([fingerprint(start)])
   var leads: List<Lead> = [Lead { bank: start, route: [] }]
+  spec var depth = 0
+  proof begins_on_course(start, wanted, leads, seen)
   while not leads.is_empty() {
+    invariant are_leads(start, wanted, leads, depth)
+    invariant is_on_course(start, wanted, leads, seen, depth)
+
+    spec seen_before = seen
     var further = List<Lead>()
-    for lead in leads {
+    for at, lead in leads {
+      invariant are_leads(start, wanted, further, depth + 1)
+      invariant keeps_new(further, seen, seen_before)
+      invariant are_tried(leads[..at], wanted, seen)
+
       for leader in 0..lead.bank.flock.size {
+        invariant are_leads(start, wanted, further, depth + 1)
+        invariant keeps_new(further, seen, seen_before)
+        invariant are_tried(leads[..at], wanted, seen)
+        invariant is_tried(lead.bank, leader, wanted, seen)
+
         bank = lead.bank.blink(leader).after
         if bank.crown == wanted { return lead.route + [leader] }
         if spoiled_perch(bank, wanted) is none and seen.add(fingerprint(bank)) {
@@ -34,7 +60,9 @@ fn search(start: Riverbank, wanted: Crown) -> List<Size>? {
       }
     }
 
+    proof stays_on_course(start, wanted, leads, seen_before, further, seen, depth)
     leads = further
+    spec depth += 1
   }
 
   none
@@ -43,9 +71,13 @@ fn search(start: Riverbank, wanted: Crown) -> List<Size>? {
 // The flock is a circle, so riverbanks that differ only in how far it has turned offer the same
 // blinks. They get the same fingerprint.
 fn fingerprint(bank: Riverbank) -> Int {
+  claim stands_for(result, bank)
+
   crown = with_digits(0, bank.crown)
   var least = Int.max_value()
   for turn in 0..bank.flock.size {
+    invariant if turn == 0 { least == Int.max_value() } else { stands_for(least, bank) }
+
     least = min(least, with_digits(with_digits(crown, bank.flock[turn..]), bank.flock[..turn]))
   }
 
@@ -56,7 +88,21 @@ const species_count = Species.all.size
 
 // Appends a digit for each butterfly. An Int has room for 24, and no riverbank has more than 14.
 fn with_digits(number: Int, butterflies: [Species]) -> Int {
+  proved require number >= 0
+  claim result >= 0
+  claim every count: Size {
+    last_digits(result, count + butterflies.size) == last_digits(number, count) + butterflies
+  }
+
   var longer = number
-  for butterfly in butterflies { longer = longer * species_count + Int(butterfly) }
+  for at, butterfly in butterflies {
+    invariant longer >= 0
+    invariant every count: Size {
+      last_digits(longer, count + at) == last_digits(number, count) + butterflies[..at]
+    }
+
+    longer = longer * species_count + Int(butterfly)
+  }
+
   longer
 }

@@ -18,6 +18,12 @@ test "a lone Morpho can never climb, though no perch is spoiled" {
   expect shortest_route(Riverbank.spelled("WWWWWWW", "BGOW"), spelled_crown("WWWBWWW")) is none
 }
 
+test "a wrong blink can leave the last crown further away than its par of seven" {
+  request = commissions()[11].request
+  expect shortest_route(request.start.after([2]), request.wanted)?.size == 8
+  expect shortest_route(request.start.after([1, 2]), request.wanted)?.size == 9
+}
+
 // Tries every route of just this length, with no shortcuts.
 fn is_reached_in(blinks: Int, bank: Riverbank, wanted: Crown) -> Bool {
   if blinks == 0 { return bank.crown == wanted }
