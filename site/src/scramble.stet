@@ -143,9 +143,11 @@ pub fn settle(edit seats: Seats, flier: Species) -> List<Visit> {
     invariant seeker.favorites().has(perch) or seats[Int(perch)] is none
     invariant settled(seats, seeker, perch) == settled(old seats, flier, flier.favorite_eye())
 
-    // The visits so far are a true record, and a chain that leads up to this seeker and this perch.
+    // The visits so far are a true record.
     invariant is_truthful(old seats, visits)
     invariant seats[..] == seats_after(old seats, visits)
+
+    // They're a chain that leads up to this seeker and this perch.
     invariant every i in 1..visits.size { follows(visits[i], visits[i - 1]) }
     invariant match visits.last() {
       none => seeker == flier and perch == flier.favorite_eye()

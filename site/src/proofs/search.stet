@@ -77,6 +77,7 @@ proof fn turning_gains_nothing(
     prove every leader in 0..turned.flock.size {
       not can_make(blinked(turned, leader), wanted, blinks - 1)
     } by {
+      // The same two fliers come in on both riverbanks, so the two stay alike.
       turned_blinks_alike(turned, bank, turn, leader)
       same_blink = blinked(bank, place_after(bank, leader, turn))
       turning_gains_nothing(blinked(turned, leader), same_blink, turn, wanted, blinks - 1)
@@ -128,11 +129,11 @@ proof fn print_is_as_near(print: Int, bank: Riverbank, wanted: Crown, blinks: In
   prove every turn in 0..bank.flock.size {
     if spells(print, bank, turn) { is_as_near }
   } by {
-    prove is_turned_by(read_back, bank, turn)
     if not can_make(bank, wanted, blinks) {
       turning_gains_nothing(read_back, bank, turn, wanted, blinks)
     }
 
+    // Turning loses nothing either, since the flock can be turned back.
     if not can_make(read_back, wanted, blinks) {
       turns_back(read_back, bank, turn)
       turning_gains_nothing(bank, read_back, bank.flock.size - turn, wanted, blinks)
@@ -252,6 +253,7 @@ proof fn stays_on_course(
     } by {
       spare_blink(bank_of(print, size), wanted, left - 1)
       if further.first_where(next => stands_for(print, next.bank)) is some(next) {
+        // A lead is just as near as its fingerprint.
         print_is_as_near(print, next.bank, wanted, left)
         print_is_as_near(print, next.bank, wanted, left - 1)
         if can_make(next.bank, wanted, left - 1) { by_way_of(start, next.route, wanted, left - 1) }
