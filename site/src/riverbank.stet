@@ -154,6 +154,7 @@ pub fn Riverbank.can_follow(self, route: [Size]) -> Bool {
 pub spec fn played(start: Riverbank, route: [Size]) -> Riverbank {
   require is_route(start, route)
   claim result.flock.size == start.flock.size
+  claim is_as_bold(result, start)
 
   last = route.last() else return start
   blinked(played(start, route[..route.size - 1]), last)
@@ -161,6 +162,26 @@ pub spec fn played(start: Riverbank, route: [Size]) -> Riverbank {
 
 pub spec fn leads_to(start: Riverbank, route: [Size], crown: Crown) -> Bool {
   is_route(start, route) and played(start, route).crown == crown
+}
+
+pub spec fn is_out_of_reach(start: Riverbank, crown: Crown) -> Bool {
+  every route: List<Size> { not leads_to(start, route, crown) }
+}
+
+// This many blinks can make the crown, and no fewer can.
+pub spec fn is_blinks_away(start: Riverbank, crown: Crown, blinks: Int) -> Bool {
+  (any route: List<Size> { leads_to(start, route, crown) and route.size == blinks })
+    and every route: List<Size> {
+      if leads_to(start, route, crown) { route.size >= blinks }
+    }
+}
+
+// A route is its first blink, and then the rest.
+pub proof fn first_blink_then_rest(start: Riverbank, route: [Size]) {
+  require route.size > 0, is_route(start, route)
+  claim played(start, route) == played(blinked(start, route[0]), route[1..])
+
+  if route.size > 1 { first_blink_then_rest(start, route[..route.size - 1]) }
 }
 
 // The riverbank after each blink of the route in turn.
