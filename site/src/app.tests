@@ -199,6 +199,16 @@ test "a link opens its crown, and one that names no crown opens the first" {
   }
 }
 
+// The other tests of these crowns run as native code, and this one runs the page's JavaScript.
+test "a link to a wild crown opens the same crown for everyone" {
+  tab = open_game("/?crown=37")
+  expect heading(tab) == "No. 37 Misty Garland" and sketch(tab, "wanted").1 == "WPYGYPO"
+  expect crown(tab) == "GYWYWYG" and flock(tab) == "BBOPPPO" and tally(tab)[2] == "3"
+  tab.visit("/?crown=1000000000")
+  expect heading(tab) == "No. 1000000000 Drifting Halo" and sketch(tab, "wanted").1 == "WGYBYGW"
+  expect crown(tab) == "GWWYWWG" and flock(tab) == "YGBYBBB" and tally(tab)[2] == "5"
+}
+
 test "a crown that's out of reach for a less plain reason is pointed out too" {
   tab = open_game("/?crown=9")
   for leader in [0, 0, 5] { blink_at(tab, leader) }
