@@ -1,8 +1,9 @@
-import test_tabs { becomes_true, css, wait }
+import test_tabs { becomes_true, css, open_tab, wait }
 import ./helpers {
   blink_at, closest, crown, finish_scramble, flock, heading, letters, open_game, sketch, status,
   tally, win_with,
 }
+import ./wild { numbered }
 
 with test_tabs
 
@@ -207,6 +208,15 @@ test "a link to a wild crown opens the same crown for everyone" {
   tab.visit("/?crown=1000000000")
   expect heading(tab) == "No. 1000000000 Drifting Halo" and sketch(tab, "wanted").1 == "WGYBYGW"
   expect crown(tab) == "GWWYWWG" and flock(tab) == "YGBYBBB" and tally(tab)[2] == "5"
+}
+
+test "the crown after the highest that a link can name has a link that works" {
+  set_time_limit(120s)
+  tab = open_game("/?crown=1000000000")
+  win_with(tab, numbered(1_000_000_000).request.route.map(leader => Int(leader)))
+  tab.click("Next crown")
+  friend = open_tab(tab.address(), browser: "phone")
+  expect heading(friend) == heading(tab)
 }
 
 test "a crown that's out of reach for a less plain reason is pointed out too" {

@@ -125,7 +125,11 @@ pub fn begin(number: Int) {
   start_over()
 }
 
-pub fn begin_after(number: Int) { begin(@album.first_missing(number + 1)) }
+// Past the last crown that a link can name, the numbers start again.
+pub fn begin_after(number: Int) {
+  next = @album.first_missing(number + 1)
+  begin(if next <= highest_linked_number { next } else { @album.first_missing(1) })
+}
 
 // In the middle of a scramble, this takes back the blink that set it off.
 pub fn undo() {
