@@ -118,6 +118,18 @@ test "the field guide has the species that are here, boldest first, with their f
   expect tab.texts(css(".guide li:nth-child(2) text")) == ["6", "3", "4", "2", "5", "1"]
 }
 
+test "the field guide numbers each species' perches in the order that it really tries them" {
+  tab = open_game("/?crown=1000")
+  var numbers = List<Text>()
+  for nth in 1..=6 {
+    numbers.push(tab.texts(css(".guide li:nth-child({nth}) text")).join(""))
+  }
+
+  expect numbers == ["153246", "634251", "135264", "364521", "123456", "654321"]
+  expect tab.attribute(css(".guide li:nth-child(3) .favorites"), "aria-label")
+    == "Tries left eye, top, left brow, right brow, left crest, right crest"
+}
+
 test "finishing a crown earns its portrait, and leads on to the next, even after a reload" {
   tab = open_game()
   win_with(tab, [3])

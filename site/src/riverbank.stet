@@ -17,6 +17,8 @@ pub fn Riverbank.sitter(self, perch: Perch) -> Species { @crown[Int(perch)] }
 
 // The place in the flock that's just behind this one.
 pub fn Riverbank.behind(self, place: Size) -> Size {
+  claim if place < @flock.size { result == (place + 1) % @flock.size }
+
   if place < @flock.size - 1 { place + 1 } else { 0 }
 }
 

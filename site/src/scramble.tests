@@ -45,6 +45,12 @@ test "a butterfly can't bump one of its own kind" {
     == ["morpho yields to morpho on left_eye", "morpho bumps white off top"]
 }
 
+test "a Malachite that's kept from the top and the brows tries the left crest before the right" {
+  var seats = open_eyed([:julia, :white, :julia, :white, :julia])
+  _ = settle(edit seats, :morpho)
+  expect described(settle(edit seats, :malachite))[4] == "malachite bumps white off left_crest"
+}
+
 test "a butterfly that no perch will have takes the other eye" {
   var seats = open_eyed([:sulphur; 5])
   _ = settle(edit seats, :julia)

@@ -44,7 +44,15 @@ pub fn Species.favorites(self) -> [Perch; favorite_count] {
   }
 }
 
-pub fn Species.favorite_eye(self) -> Perch { @favorites()[0] }
+pub proof fn each_has_its_own_order(one: Species, other: Species) {
+  claim one == other or one.favorites() != other.favorites()
+}
+
+pub fn Species.favorite_eye(self) -> Perch {
+  claim result is :left_eye | :right_eye and result == @favorites()[0]
+
+  @favorites()[0]
+}
 
 // The perch that this species tries next, once it has lost `perch` or been turned away from it.
 pub fn Species.favorite_after(self, perch: Perch) -> Perch? {
