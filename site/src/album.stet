@@ -2,7 +2,7 @@
 import json { Json }
 import ./commissions { Commission, Light }
 import ./game { Game }
-import ./riverbank { Crown }
+import ./riverbank { Crown, leads_to }
 
 pub data Portrait { number: Int, title: Text, light: Light, crown: Crown, blinks: Size, par: Size }
 pub Portrait is Json
@@ -12,6 +12,14 @@ pub fn Portrait.earned_by(game: Game, commission: Commission) -> Portrait? {
   claim (result is none) == (game.bank.crown != game.request.wanted)
   claim if result is some(portrait) {
     portrait.crown == game.request.wanted and portrait.blinks == game.blinks()
+  }
+
+  // It's filed under its own crown, and scores blinks that really make that crown.
+  claim if result is some(portrait) {
+    portrait.number == commission.number
+      and portrait.par == game.request.route.size
+      and portrait.blinks == game.route.size
+      and leads_to(game.request.start, game.route, portrait.crown)
   }
 
   if not game.is_won() { return none }
@@ -28,6 +36,9 @@ pub fn Portrait.earned_by(game: Game, commission: Commission) -> Portrait? {
 pub const most_stars = 3
 
 pub fn Portrait.stars(self) -> Int {
+  claim 1 <= result <= 3
+  claim (result == 3) == (@blinks <= @par) and (result == 1) == (@blinks > @par + 2)
+
   if @blinks <= @par { most_stars } else if @blinks <= @par + 2 { 2 } else { 1 }
 }
 
@@ -43,6 +54,12 @@ pub fn Album.add(edit self, take portrait: Portrait) {
     @portraits.get(number) is some(kept) and kept.blinks <= earlier.blinks
   }
 
+  // Only this crown's place changes, and it holds this portrait or the one that it had.
+  claim every number: Int {
+    @portraits.get(number) == (old @portraits).get(number)
+      or (number == old portrait.number and @portraits.get(number) == old portrait)
+  }
+
   if @portraits.get(portrait.number) is some(best) and best.blinks <= portrait.blinks { return }
   @portraits[portrait.number] = portrait
 }
@@ -51,6 +68,9 @@ pub fn Album.stars(self) -> Int { @portraits.values().sum(portrait => portrait.s
 
 // The first crown that has no portrait yet, counting from this one.
 pub fn Album.first_missing(self, from: Int) -> Int {
+  claim result >= from and not @portraits.has(result)
+  claim every skipped in from..result { @portraits.has(skipped) }
+
   var number = from
   while @portraits.has(number) { number += 1 }
   number

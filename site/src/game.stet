@@ -1,6 +1,6 @@
 // One attempt at a request.
 import ./request { Request }
-import ./riverbank { Blink, Riverbank, has_same_butterflies }
+import ./riverbank { Blink, Riverbank, has_same_butterflies, is_route, played }
 import ./species { Perch }
 
 pub type Game {
@@ -8,16 +8,29 @@ pub type Game {
   pub readonly bank: Riverbank,
   // The riverbank before each blink so far.
   history: List<Riverbank>,
+  // The blinks that the player has made, and hasn't taken back.
+  pub readonly route: ProofOnly<List<Size>>,
 }
   // Whatever the player does, the butterflies are those that the request began with.
   claim has_same_butterflies(@bank, @request.start)
   claim every earlier in @history { has_same_butterflies(earlier, @request.start) }
 
+  // The riverbank is just where those blinks lead, and Undo retraces them.
+  claim is_route(@request.start, @route) and @bank == played(@request.start, @route)
+  claim @history.size == @route.size
+  claim every at, earlier in @history { earlier == played(@request.start, @route[..at]) }
+
 pub fn Game.new(take request: Request) -> Game {
-  Game { bank: request.start, request, history: [] }
+  claim result.request == old request and result.route.is_empty()
+
+  Game { bank: request.start, request, history: [], route: proof_only([]) }
 }
 
-pub fn Game.blinks(self) -> Size { @history.size }
+pub fn Game.blinks(self) -> Size {
+  claim result == @route.size
+
+  @history.size
+}
 
 pub fn Game.is_matched(self, perch: Perch) -> Bool {
   @bank.sitter(perch) == @request.wanted[Int(perch)]
@@ -28,17 +41,20 @@ pub fn Game.is_won(self) -> Bool { @bank.crown == @request.wanted }
 // Returns none, and does nothing, once the crown is finished.
 pub fn Game.blink(edit self, leader: Size) -> Blink? {
   require leader < @bank.flock.size
-  claim (result is none) == old @is_won()
+  claim (result is none) == (old @bank.crown == @request.wanted)
+  claim @request == old @request
   claim match result {
     none => identical(self, old self)
     some(blink) => @bank == blink.after and @history == old @history + [old @bank]
   }
 
   claim result is none or result == (old @bank).blink(leader)
+  claim result is none or @route == old @route + [leader]
 
   if @is_won() { return none }
   blink = @bank.blink(leader)
   @history.push(@bank)
+  @route = proof_only(@route + [leader])
   @bank = blink.after
   blink
 }
@@ -48,8 +64,11 @@ pub fn Game.undo(edit self) {
   claim if old @history.is_empty() {
     identical(self, old self)
   } else {
-    @history + [@bank] == old @history
+    @history + [@bank] == old @history and @route == (old @route)[..@history.size]
   }
 
+  claim @request == old @request
+
   @bank = @history.pop() else return
+  @route = proof_only(@route[..@history.size])
 }
