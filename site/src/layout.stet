@@ -34,6 +34,9 @@ pub data Orbit { size: Size, turn: F64 = 0.5 } where size >= 2
 // Of the two fliers closest to the nose, this is the place of the one that has passed it.
 pub fn Orbit.leader(self) -> Size {
   claim result < @size
+  claim if @size <= 1_000_000 and 0.0 <= @turn < F64(@size) {
+    F64(result) <= @turn < F64(result) + 1.0
+  }
 
   @turn.floor().to_int_clamped(0, @size - 1)
 }

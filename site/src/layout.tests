@@ -17,6 +17,22 @@ test "the orbit wraps round in both directions" {
   expect Orbit { size: 6, turn: 0.5 }.advanced(-1.0).turn == 5.5
 }
 
+type Tenths = Int where -200 <= it <= 200
+
+test "however the orbit moves, the leader is the last flier to have passed the nose" (
+  moves: List<Tenths>,
+) {
+  size = each(5..=8)
+
+  // It starts between two tenths, so that rounding never decides who leads.
+  var orbit = Orbit { size, turn: 0.05 }, tenths = 0
+  for move in moves {
+    orbit = orbit.advanced(F64(move) / 10.0)
+    tenths += move
+    expect orbit.leader() == tenths.floor_div(10).floor_mod(size)
+  }
+}
+
 test "the crown is symmetrical" {
   for at, perch in Perch.all {
     (pose, mirrored) = (perch_pose(perch), perch_pose(Perch.all[Perch.all.size - 1 - at]))

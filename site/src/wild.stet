@@ -2,7 +2,7 @@
 import random { Rng }
 import ./commissions { Commission, Light, commissions }
 import ./request { Request }
-import ./riverbank { Crown, Riverbank }
+import ./riverbank { Crown, Riverbank, is_blinks_away }
 import ./search { shortest_route }
 import ./species { Species }
 
@@ -28,6 +28,12 @@ pub fn numbered(number: Int) -> Commission {
 // Plays many random routes on a few random riverbanks, and asks for the handsomest crown that came
 // of one.
 fn wild_commission(number: Int) -> Commission {
+  spec asked = result.request
+  claim result.number == number
+
+  // Its par is the fewest blinks that can make it.
+  claim is_blinks_away(asked.start, asked.wanted, asked.par()) and asked.par() <= 6
+
   var rng = random.new(number)
   var best = random_request(edit rng)
   for _ in 1..trials {
