@@ -17,6 +17,7 @@ pub fn Portrait.earned_by(game: Game, commission: Commission) -> Portrait? {
   // It's filed under its own crown, and scores blinks that really make that crown.
   claim if result is some(portrait) {
     portrait.number == commission.number
+      and (portrait.title, portrait.light) == (commission.title, commission.light)
       and portrait.par == game.request.route.size
       and portrait.blinks == game.route.size
       and leads_to(game.request.start, game.route, portrait.crown)

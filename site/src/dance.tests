@@ -22,6 +22,13 @@ test "a dance starts where the butterflies were, and leaves them where the rules
     for at in 1..track.flights.size { expect track.flights[at - 1].end <= track.flights[at].start }
   }
 
+  // As each visitor arrives, nobody shares a perch.
+  for arrival in dance.arrivals {
+    for perch in Perch.all {
+      expect dance.tracks.count(track => track.pose_at(arrival.time) == perch_pose(perch)) <= 1
+    }
+  }
+
   // The visits are seen in the order that they happened.
   for at in 1..dance.arrivals.size { expect dance.arrivals[at - 1].time < dance.arrivals[at].time }
 }

@@ -1,5 +1,9 @@
+import json
 import test_tabs { css }
-import ./helpers { finish_scramble, heading, letters, open_game, tally, win_with }
+import ./album { Album }
+import ./helpers {
+  attributes, finish_scramble, heading, letters, open_game, places, ring, tally, win_with,
+}
 
 with test_tabs
 
@@ -7,6 +11,7 @@ test "an empty album offers every commission, and any of them can be played" {
   tab = open_game()
   tab.click("Album")
   expect tab.is_visible("0 portraits, 0 stars") and tab.count(css(".waiting")) == 12
+  expect letters(tab, ".tile:nth-child(5) .sketched") == "YYOYOYY"
   tab.click("Play Marigold")
   expect heading(tab) == "No. 5 Marigold" and tally(tab) == ["5 of 7", "0", "3"]
   expect tab.count(css("dialog")) == 0
@@ -23,7 +28,7 @@ test "the album keeps each crown's best portrait" {
   tab.click("Album")
   expect tab.is_visible("2 portraits, 5 stars") and tab.count(css(".waiting")) == 10
   tab.click("See The Quarrel, 2 stars")
-  expect letters(tab, ".painted") == "BYWGWYW"
+  expect letters(tab, ".painted") == "BYWGWYW" and places(tab, ".painted") == ring
   expect tab.is_visible("Crowned in 2 blinks. It can be done in 1.")
   tab.click("Play again")
   tab.press("space")
@@ -68,4 +73,24 @@ test "a wild crown's portrait is kept after the commissions, and the next wild c
   expect tab.attribute(css(".tile:nth-child(13)"), "aria-label") == "See Misty Halo, 1 star"
   tab.click("A wild crown")
   expect heading(tab).starts_with("No. 14 ")
+}
+
+test "each portrait is shown once, in the order of the crowns' numbers" {
+  var album = Album {}
+  for number in [40, 12, 13] {
+    album.add(Portrait {
+      number,
+      title: "No. {number}",
+      light: :noon,
+      crown: [:white; 7],
+      blinks: 3,
+      par: 3,
+    })
+  }
+
+  tab = open_game()
+  tab.store(:local, "crown-of-butterflies.album", json.encode(album))
+  tab.click("Album")
+  expect attributes(tab, ".earned", "aria-label")
+    == ["See No. 12, 3 stars", "See No. 13, 3 stars", "See No. 40, 3 stars"]
 }

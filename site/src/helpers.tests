@@ -11,13 +11,31 @@ pub fn open_game(address: Str = "/") -> BrowserTab {
   tab
 }
 
+// An attribute of each of these groups, or of a part of each, in the order that they're drawn.
+pub fn attributes(tab: BrowserTab, groups: Str, name: Str, part: Str = "") -> List<Text> {
+  List.filled_by(
+    tab.count(css(groups)),
+    at => tab.attribute(css("{groups}:nth-child({at + 1} of {groups}) {part}".trim()), name)
+      else "",
+  )
+}
+
+// Where each of these groups is drawn, as "x y" in whole numbers.
+pub fn places(tab: BrowserTab, groups: Str) -> List<Text> {
+  attributes(tab, groups, "transform")
+    .map(transform => transform.cut(')').0.replace("translate(", "").replace(".0", ""))
+}
+
+// The places of the perches, clockwise from the left eye.
+pub const ring: List<Text> = [
+  "-156 46", "-166 -66", "-101 -146", "0 -174", "101 -146", "166 -66", "156 46",
+]
+
 // The color letters of the butterflies in these groups, in the order that they're drawn.
 pub fn letters(tab: BrowserTab, groups: Str) -> Text {
   var found = ""
-  for nth in 1..=tab.count(css(groups)) {
-    name =
-      tab.attribute(css("{groups}:nth-child({nth} of {groups}) [data-species]"), "data-species")
-    species = Species.from_name(name else "") else panic("that isn't a butterfly")
+  for name in attributes(tab, groups, "data-species", part: "[data-species]") {
+    species = Species.from_name(name) else panic("that isn't a butterfly")
     found.push(species.letter)
   }
 

@@ -1,5 +1,5 @@
 import test_tabs { BrowserTab, css, wait }
-import ./helpers { closest, open_game }
+import ./helpers { attributes, blink_at, closest, open_game, places, ring }
 
 with test_tabs
 
@@ -49,4 +49,31 @@ test "a crown with a smaller flock gets an orbit of its own" {
   expect closest(tab) == "OO"
   for _ in 0..7 { tab.press("right") }
   expect closest(tab) == "BO"
+}
+
+test "the turtle, its tags and both sketches put each perch in the same place" {
+  tab = open_game()
+  for groups in [".perched", ".wish", ".wanted .sketched", ".forecast .sketched"] {
+    expect places(tab, groups) == ring
+  }
+}
+
+test "the spoiled perch is the one that's marked, and the picture's label follows the crown" {
+  tab = open_game()
+  blink_at(tab, 2)
+  expect places(tab, ".spoiled") == [ring[Int(Perch.left_crest)]]
+  expect tab.attribute(css(".actors"), "aria-label")
+    == "A turtle crowned in blue, yellow, yellow, yellow, white, yellow, white"
+}
+
+test "after a skip, the new pair comes round under the nose" {
+  tab = open_game()
+  for key in ["f", "right", "right"] { tab.press(key) }
+  wait(1s)
+  expect closest(tab) == "YB" and places(tab, ".closest") == ["-176 233.8", "176 233.8"]
+}
+
+test "the glow reaches one place to either side of the nose" {
+  ends = attributes(open_game(), ".glow-end", "cx").map(x => x.to_float()?.round())
+  expect ends == [some(305.0), some(-305.0)]
 }
