@@ -41,16 +41,37 @@ These are proved, for every crown and every flock:
   be made only by playing its blinks, and asks for the crown that they lead to.
 - A perch above the eyes never goes to a shyer butterfly. So when one holds a bolder butterfly than
   is wanted, no blinks can make that crown.
-- A portrait is earned just when the turtle wears the wanted crown, and adding one to the album never
-  loses a portrait or a better score.
+- **The search gives up only on a crown that can't be made,** and otherwise finds the fewest blinks.
+  So a game is judged hopeless just when no blinks can finish it. A hint has the true number of
+  blinks left, and its blink brings the crown one nearer.
+- A wild crown's par is the fewest blinks that make it, and is at most six.
+- No two species have the same order of perches.
+- A game is always just where the player's blinks lead, and Undo takes back the last of them.
+- A portrait is earned just when the turtle wears the wanted crown, and counts the blinks that made
+  it. Par earns three stars, and up to two blinks more earn two. Adding a portrait to the album never
+  loses a portrait or a better score, and leaves every other crown's alone.
 
-That a hint's route leads to the crown is checked on every call, by playing it.
+Where those proofs stop:
+
+- They're about the rules, and not the page. Passing them the right game and pair, and showing their
+  answers, is only tested.
+- They take each species' boldness and order of perches from the tables in species.stet.
+- A blink is proved to end without a panic. So is playing a route (`Riverbank.after`), unless the
+  route is long enough to overflow the stack. No proof assumes that it returns.
+- The rest are about calls that return. In particular, the search isn't proved to end, or to be
+  quick. It may panic on a flock of more than 17, and the page has none larger than 7.
+
+That a blink's pair is in the flock is checked at run time.
 
 These are only tested:
 
-- That par is the fewest blinks, and that the search gives up only on a crown that can't be made.
+- That each of the twelve commissions' par is the fewest blinks. A test runs the proved search on all
+  twelve.
+- That each species' boldness, color and order of perches stay as they are. Tests spell out all six.
+- That a number always gives the same crown. Tests pin crowns 1 to 100, 1,000 and 1,000,000,000, and
+  open two of them in the page itself.
+- That a wild crown takes at least three blinks, which is tested for numbers 13 to 40.
 - That the two glowing fliers are the closest to the turtle's nose, and are the two that come in.
-- That a wild crown takes three to six blinks, which is tested for numbers 13 to 40.
 - All that the page draws and says, the animation, the buttons and keys, and saving.
 
 The sound is tested only for not breaking the game. Nothing checks how it sounds.
@@ -62,6 +83,7 @@ The sound is tested only for not breaking the game. Nothing checks how it sounds
   favorites takes the eye that's still open. Between equals, the one that's sitting stays.
 - The flock waits while a scramble plays out, and another blink in that time is ignored.
 - The flock begins held for anyone whose device asks for less motion.
+- A link can name crowns up to 1,000,000,000. After that one comes the first that has no portrait.
 
 ## The code
 
@@ -71,6 +93,7 @@ It's all in site/src.
 |-|-|
 | The rules, with no vars or views | species, scramble, riverbank, request, game, album |
 | Making and solving crowns | commissions, wild, search, outlook |
+| Why the search misses nothing | proofs/search |
 | Positions, flights and sentences | layout, dance, words |
 | The state, and the sound | play, chimes |
 | The views | app, stage, controls, notebook, field_guide, painting, gallery, help |
