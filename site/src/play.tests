@@ -1,0 +1,58 @@
+import test_tabs { css, wait }
+import ./helpers { blink_at, closest, finish_scramble, heading, open_game, tally, win_with }
+
+with test_tabs
+
+test "a hint doesn't outlast Undo or Start over, and can't be asked for in a scramble" {
+  tab = open_game()
+  for control in ["Undo", "Start over"] {
+    blink_at(tab, 4)
+    tab.click("Hint")
+    expect tab.count(css(".star")) == 2
+    tab.click(control)
+    expect tab.count(css(".star")) == 0 and helpers.status(tab).starts_with("Blink, and")
+  }
+
+  for key in ["space", "h"] { tab.press(key) }
+  finish_scramble(tab)
+  expect tally(tab)[1] == "1" and tab.count(css(".star")) == 0
+}
+
+test "without a link, the page opens the first crown that has no portrait" {
+  win_with(open_game(), [3])
+  expect heading(open_game()) == "No. 2 The Quarrel"
+}
+
+test "the portrait doesn't replace an album that was opened just after the winning blink" {
+  tab = open_game()
+  blink_at(tab, 3)
+  tab.click("Album")
+  wait(2s)
+  expect tab.is_visible("1 portrait, 3 stars")
+}
+
+test "the flock waits while the tab is hidden" {
+  tab = open_game()
+  wait(200ms)
+  tab.hide()
+  wait(5s)
+  tab.show()
+  wait(200ms)
+  expect closest(tab) == "YW"
+}
+
+test "holding Space down blinks only once" {
+  tab = open_game()
+  tab.key_down("space")
+  finish_scramble(tab)
+  tab.key_repeat("space")
+  finish_scramble(tab)
+  expect tally(tab)[1] == "1"
+}
+
+test "Space on a button presses that button, and doesn't blink" {
+  tab = open_game()
+  tab.press_in("Hold", "space")
+  finish_scramble(tab)
+  expect tab.attribute("Hold", "aria-pressed") == "true" and tally(tab)[1] == "0"
+}
