@@ -2,7 +2,8 @@ import json
 import test_tabs { css }
 import ./album { Album }
 import ./helpers {
-  attributes, finish_scramble, heading, letters, open_game, places, ring, tally, win_with,
+  after_a_crash, attributes, finish_scramble, heading, letters, open_game, places, ring, tally,
+  win_with,
 }
 
 with test_tabs
@@ -43,6 +44,14 @@ test "portraits that are earned in two tabs at once both reach the album" {
   first.press("escape")
   first.click("Album")
   expect first.is_visible("2 portraits, 6 stars")
+}
+
+test "a portrait outlasts a crash of the browser" {
+  tab = open_game()
+  win_with(tab, [3])
+  restarted = after_a_crash(tab)
+  restarted.click("Album")
+  expect restarted.texts(css(".album header p")) == ["1 portrait, 3 stars"]
 }
 
 test "choosing another crown in the middle of a scramble leaves none of it behind" {
