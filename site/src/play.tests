@@ -56,3 +56,22 @@ test "Space on a button presses that button, and doesn't blink" {
   finish_scramble(tab)
   expect tab.attribute("Hold", "aria-pressed") == "true" and tally(tab)[1] == "0"
 }
+
+test "whatever the page saves, but for the sound, is where a crash can't take it" {
+  tab = open_game()
+  always(
+    () => tab.stored_keys(:local) == ["crown-of-butterflies.sound"]
+      and tab.stored_keys(:session).is_empty(),
+    () => {
+      win_with(tab, [0, 3])
+      tab.click("Play again")
+      win_with(tab, [3])
+      tab.click("Next crown")
+      for control in ["Undo", "Start over", "Hint", "Hold"] {
+        blink_at(tab, 0)
+        tab.click(control)
+      }
+    },
+  )
+  expect not tab.stored_keys(:unsent).is_empty()
+}
