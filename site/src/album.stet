@@ -65,6 +65,26 @@ pub fn Album.add(edit self, take portrait: Portrait) {
   @portraits[portrait.number] = portrait
 }
 
+// This album has a portrait of that crown, with a score that's at least as good.
+spec fn Album.has_as_good(self, number: Int, blinks: Size) -> Bool {
+  @portraits.get(number) is some(kept) and kept.blinks <= blinks
+}
+
+pub fn Album.joined(self, other: Album) -> Album {
+  claim every number, own in @portraits { result.has_as_good(number, own.blinks) }
+  claim every added in other.portraits.values() { result.has_as_good(added.number, added.blinks) }
+
+  // It makes up no portrait or score.
+  claim every number: Int {
+    result.portraits.get(number) == @portraits.get(number)
+      or (result.portraits.get(number) is some(kept) and other.portraits.values().has(kept))
+  }
+
+  var both = self
+  for portrait in other.portraits.values() { both.add(portrait) }
+  both
+}
+
 pub fn Album.stars(self) -> Int { @portraits.values().sum(portrait => portrait.stars()) }
 
 // The first crown that has no portrait yet, counting from this one.

@@ -54,6 +54,26 @@ test "a portrait outlasts a crash of the browser" {
   expect restarted.texts(css(".album header p")) == ["1 portrait, 3 stars"]
 }
 
+test "an album that an earlier version saved keeps its portraits and its better scores" {
+  tab = open_game()
+  var earlier = Album {}
+  for (number, title, blinks) in [(1, "First Light", 1), (2, "The Quarrel", 9), (3, "Twins", 3)] {
+    earlier.add(Portrait { number, title, light: :dawn, crown: [:white; 7], blinks, par: 1 })
+  }
+
+  tab.store(:local, "crown-of-butterflies.album", json.encode(earlier))
+  for address in ["/?crown=1", "/?crown=2"] {
+    tab.visit(address)
+    win_with(tab, [0, 3])
+  }
+
+  tab.visit("/")
+  expect heading(tab) == "No. 4 Two Violets"
+  tab.click("Album")
+  expect attributes(tab, ".earned", "aria-label")
+    == ["See First Light, 3 stars", "See The Quarrel, 2 stars", "See Twins, 2 stars"]
+}
+
 test "choosing another crown in the middle of a scramble leaves none of it behind" {
   tab = open_game()
   tab.click("Blink")
@@ -65,7 +85,7 @@ test "choosing another crown in the middle of a scramble leaves none of it behin
 
 test "an album that can't be read counts as empty" {
   tab = open_game()
-  tab.store(:local, "crown-of-butterflies.album", `{"portraits": 7}`)
+  tab.store(each(:local, :unsent), "crown-of-butterflies.album", `{"portraits": 7}`)
   tab.reload()
   expect heading(tab) == "No. 1 First Light"
 }

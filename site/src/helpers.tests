@@ -1,5 +1,5 @@
 // Ways for a page test to read the picture, and to play.
-import test_tabs { BrowserTab, becomes_true, css, open_blank_tab, open_tab, wait }
+import test_tabs { BrowserTab, becomes_true, css, open_tab, wait }
 import ./species { Species }
 
 // Fewer frames make a test quicker, and the game keeps the same time. The sound is turned off,
@@ -12,11 +12,10 @@ pub fn open_game(address: Str = "/") -> BrowserTab {
 }
 
 // The same address in a browser that has been killed and started again. That can undo the last
-// minute of saves in every area but `:unsent`, so this one has kept nothing else.
+// minute of saves, and only those in `:unsent` come back, a moment after the page opens.
 pub fn after_a_crash(tab: BrowserTab) -> BrowserTab {
-  restarted = open_blank_tab(browser: "after the crash of tab {tab.number}")
+  restarted = open_tab(tab.address(), browser: "after the crash of tab {tab.number}")
   for key in tab.stored_keys(:unsent) { restarted.store(:unsent, key, tab.stored(:unsent, key)) }
-  restarted.visit(tab.address())
   restarted
 }
 

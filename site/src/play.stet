@@ -14,8 +14,11 @@ import ./words
 const seconds_a_pair = 1.6
 const highest_linked_number = 1_000_000_000
 
-live saved_album = storage.slot("crown-of-butterflies.album", Album {})
-pub live album = @saved_album.value
+// Only the area `:unsent` outlasts a crash of the browser. Earlier versions of the page kept the
+// album outside it, so that one is still read.
+live saved_album = storage.slot("crown-of-butterflies.album", Album {}, area: :unsent)
+live earlier_album = storage.slot("crown-of-butterflies.album", Album {})
+pub live album = @saved_album.value.joined(@earlier_album.value)
 
 pub type Overlay = portrait(Portrait) | album | help
 
