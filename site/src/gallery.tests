@@ -2,8 +2,8 @@ import json
 import test_tabs { css }
 import ./album { Album }
 import ./helpers {
-  after_a_crash, attributes, finish_scramble, heading, letters, open_game, places, ring, tally,
-  win_with,
+  after_a_crash, attributes, blink_at, crown, finish_scramble, heading, letters, open_game, places,
+  ring, tally, win_with,
 }
 
 with test_tabs
@@ -72,6 +72,23 @@ test "an album that an earlier version saved keeps its portraits and its better 
   tab.click("Album")
   expect attributes(tab, ".earned", "aria-label")
     == ["See First Light, 3 stars", "See The Quarrel, 2 stars", "See Twins, 2 stars"]
+}
+
+test "going back from the album to the crown that's being made keeps its blinks" {
+  tab = open_game()
+  win_with(tab, [3])
+  tab.click("Next crown")
+  blink_at(tab, 0)
+  tab.click("Album")
+  for control in each<List<Text>>(
+    ["Play The Quarrel"],
+    ["See First Light, 3 stars", "Next crown"],
+  ) {
+    tab.click(control)
+  }
+
+  expect heading(tab) == "No. 2 The Quarrel"
+  expect tally(tab)[1] == "1" and crown(tab) == "YYWWWYW"
 }
 
 test "choosing another crown in the middle of a scramble leaves none of it behind" {

@@ -1,5 +1,7 @@
 import test_tabs { css, wait }
-import ./helpers { blink_at, closest, finish_scramble, heading, open_game, tally, win_with }
+import ./helpers {
+  blink_at, closest, crown, finish_scramble, flock, heading, open_game, tally, win_with,
+}
 
 with test_tabs
 
@@ -74,4 +76,13 @@ test "whatever the page saves, but for the sound, is where a crash can't take it
     },
   )
   expect not tab.stored_keys(:unsent).is_empty()
+}
+
+test "a crown that's half made outlasts a reload, and its blinks can still be undone" {
+  tab = open_game()
+  for leader in [0, 4] { blink_at(tab, leader) }
+  tab.reload()
+  expect tally(tab)[1] == "2" and crown(tab) == "WYWYWYO" and flock(tab) == "WWYBYW"
+  tab.click("Undo")
+  expect tally(tab)[1] == "1" and crown(tab) == "YYWYWYW" and flock(tab) == "WWYBOW"
 }
