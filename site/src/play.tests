@@ -1,7 +1,10 @@
-import test_tabs { css, wait }
+import test_tabs { BrowserTab, css, wait }
+import ./commissions { commissions }
 import ./helpers {
-  blink_at, closest, crown, finish_scramble, flock, heading, open_game, tally, win_with,
+  after_a_crash, blink_at, closest, crown, finish_scramble, flock, heading, open_game, tally,
+  win_with,
 }
+import ./riverbank { Riverbank }
 
 with test_tabs
 
@@ -85,4 +88,69 @@ test "a crown that's half made outlasts a reload, and its blinks can still be un
   expect tally(tab)[1] == "2" and crown(tab) == "WYWYWYO" and flock(tab) == "WWYBYW"
   tab.click("Undo")
   expect tally(tab)[1] == "1" and crown(tab) == "YYWYWYW" and flock(tab) == "WWYBOW"
+}
+
+// One blink can finish the first of these, and each has a flock of a different size.
+table Choice  | number: Int {
+  first_light | 1
+  marigold    | 5
+  two_violets | 4
+}
+
+type Leader = Size where it < 5
+type Step = blink(Leader) | undo | start_over | choose(Choice) | reload | other_tab
+type Steps = List<Step> where it.size <= 8
+
+test "a crown keeps its blinks until the player finishes it or takes them back" (
+  first: Leader,
+  steps: Steps,
+) {
+  set_time_limit(120s)
+  var tab = open_game("/?crown=4"), spare = open_game("/?crown=4"), spare_number = 4
+  var number = 4, routes = Map<Int, List<Size>>()
+  for step in [Step.blink(first)] + steps + Choice.all.map(choice => Step.choose(choice)) {
+    request = commissions()[number - 1].request
+    edit route = routes.get_or_insert(number, [])
+    match step {
+      :blink(leader) => {
+        blink_at(tab, leader)
+        route.push(leader)
+        if request.start.after(route).crown == request.wanted {
+          wait(1s)
+          tab.click("Play again")
+          route.clear()
+        }
+      }
+      :undo => {
+        tab.press("z")
+        _ = route.pop()
+      }
+      :start_over => {
+        tab.press("r")
+        route.clear()
+      }
+      :choose(choice) => {
+        tab.click("Album")
+        tab.click(css(".tile:nth-child({choice.number})"))
+        if tab.count(css("dialog.portrait")) == 1 { tab.click("Play again") }
+        number = choice.number
+      }
+      :reload => tab.reload()
+      :other_tab => {
+        (tab, spare) = (spare, tab)
+        (number, spare_number) = (spare_number, number)
+      }
+    }
+
+    expect_blinks(tab, number, routes.get(number) else [])
+  }
+
+  expect_blinks(after_a_crash(tab), number, routes.get(number) else [])
+}
+
+// The tab shows this crown just as these blinks leave it.
+fn expect_blinks(tab: BrowserTab, number: Int, route: [Size]) {
+  expect tally(tab)[1] == "{route.size}"
+  expect Riverbank.spelled(crown(tab), flock(tab))
+    == commissions()[number - 1].request.start.after(route)
 }
