@@ -9,7 +9,7 @@ pub type Game {
   // The riverbank before each blink so far.
   history: List<Riverbank>,
   // The blinks that the player has made, and hasn't taken back.
-  pub readonly route: ProofOnly<List<Size>>,
+  pub readonly route: List<Size>,
 }
   // Whatever the player does, the butterflies are those that the request began with.
   claim has_same_butterflies(@bank, @request.start)
@@ -23,7 +23,22 @@ pub type Game {
 pub fn Game.new(take request: Request) -> Game {
   claim result.request == old request and result.route.is_empty()
 
-  Game { bank: request.start, request, history: [], route: proof_only([]) }
+  Game { bank: request.start, request, history: [], route: [] }
+}
+
+// The game once these blinks have been made.
+pub fn Game.after(take request: Request, route: [Size]) -> Game {
+  require request.start.can_follow(route)
+  claim result.request == old request and result.route == route
+
+  var game = Game(request)
+  for at, leader in route {
+    invariant game.request == old request and game.route == route[..at]
+
+    _ = game.advance(leader)
+  }
+
+  game
 }
 
 pub fn Game.blinks(self) -> Size {
@@ -51,10 +66,18 @@ pub fn Game.blink(edit self, leader: Size) -> Blink? {
   claim result is none or result == (old @bank).blink(leader)
   claim result is none or @route == old @route + [leader]
 
-  if @is_won() { return none }
+  if @is_won() { none } else { @advance(leader) }
+}
+
+fn Game.advance(edit self, leader: Size) -> Blink {
+  require leader < @bank.flock.size
+  claim result == (old @bank).blink(leader) and @bank == result.after
+  claim @history == old @history + [old @bank] and @route == old @route + [leader]
+  claim @request == old @request
+
   blink = @bank.blink(leader)
   @history.push(@bank)
-  @route = proof_only(@route + [leader])
+  @route.push(leader)
   @bank = blink.after
   blink
 }
@@ -70,5 +93,5 @@ pub fn Game.undo(edit self) {
   claim @request == old @request
 
   @bank = @history.pop() else return
-  @route = proof_only(@route[..@history.size])
+  @route.truncate(@history.size)
 }

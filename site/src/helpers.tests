@@ -71,6 +71,12 @@ pub fn blink_at(tab: BrowserTab, leader: Int) {
   finish_scramble(tab)
 }
 
+// Brings the flier in this place to the front of the closest pair, without waiting for it.
+pub fn skip_to(tab: BrowserTab, leader: Int) {
+  follower = (leader + 1) % tab.count(css(".flying"))
+  while not (is_closest(tab, leader) and is_closest(tab, follower)) { tab.press("right") }
+}
+
 fn is_closest(tab: BrowserTab, place: Int) -> Bool {
   tab.count(css(".closest:nth-child({place + 1} of .flying)")) == 1
 }

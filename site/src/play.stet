@@ -7,6 +7,7 @@ import ./dance { Dance, choreograph }
 import ./game { Game }
 import ./layout { Orbit }
 import ./outlook { Outlook }
+import ./unfinished { Unfinished }
 import ./wild { numbered }
 import ./words
 
@@ -20,6 +21,13 @@ live saved_album = storage.slot("crown-of-butterflies.album", Album {}, area: :u
 live earlier_album = storage.slot("crown-of-butterflies.album", Album {})
 pub live album = @saved_album.value.joined(@earlier_album.value)
 
+live unfinished = storage.slot(
+  "crown-of-butterflies.unfinished",
+  Unfinished {},
+  area: :unsent,
+  on.outside_change: catch_up(),
+)
+
 pub type Overlay = portrait(Portrait) | album | help
 
 pub var overlay: Overlay? = none
@@ -31,7 +39,7 @@ fn linked_number() -> Int? {
 }
 
 pub var commission = numbered(linked_number() else @album.first_missing(1))
-pub var game = Game(@commission.request)
+pub var game = @unfinished.value.resume(@commission)
 pub var orbit = Orbit { size: @game.bank.flock.size }
 
 // A held flock waits, and moves only when the player asks for another pair.
@@ -100,10 +108,21 @@ fn finish_blink() {
   @scramble = none
   finished = @game.blink(@leader) else return
   @report = words.report(finished)
+  keep_blinks()
   portrait = Portrait.earned_by(@game, @commission) else return
   @saved_album.change(it => it.add(portrait))
   chimes.fanfare()
   present_portrait()
+}
+
+fn keep_blinks() {
+  (number, played) = (@commission.number, @game)
+  @unfinished.change(it => it.keep(number, played))
+}
+
+// A crown is the same in every tab, so that a blink in one never writes over another's.
+fn catch_up() {
+  if not @unfinished.value.agrees_with(@commission.number, @game) { resume() }
 }
 
 // The player gets a moment with the finished crown before the portrait covers it.
@@ -125,7 +144,16 @@ pub fn begin(number: Int) {
   @commission = numbered(number)
   router.replace("?crown={number}")
   @overlay = none
-  start_over()
+  resume()
+}
+
+fn resume() { put_on_stage(@unfinished.value.resume(@commission)) }
+
+fn put_on_stage(take game: Game) {
+  @game = game
+  @orbit = Orbit { size: @game.bank.flock.size }
+  @scramble = none
+  forget_remarks()
 }
 
 // Past the last crown that a link can name, the numbers start again.
@@ -139,13 +167,12 @@ pub fn undo() {
   if @scramble is none { @game.undo() }
   @scramble = none
   forget_remarks()
+  keep_blinks()
 }
 
 pub fn start_over() {
-  @game = Game(@commission.request)
-  @orbit = Orbit { size: @game.bank.flock.size }
-  @scramble = none
-  forget_remarks()
+  put_on_stage(Game(@commission.request))
+  keep_blinks()
 }
 
 pub fn toggle_hold() {

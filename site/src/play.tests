@@ -1,8 +1,9 @@
+import random
 import test_tabs { BrowserTab, css, wait }
 import ./commissions { commissions }
 import ./helpers {
-  after_a_crash, blink_at, closest, crown, finish_scramble, flock, heading, open_game, tally,
-  win_with,
+  after_a_crash, blink_at, closest, crown, finish_scramble, flock, heading, open_game, skip_to,
+  tally, win_with,
 }
 import ./riverbank { Riverbank }
 
@@ -97,22 +98,35 @@ table Choice  | number: Int {
   two_violets | 4
 }
 
-type Leader = Size where it < 5
-type Step = blink(Leader) | undo | start_over | choose(Choice) | reload | other_tab
-type Steps = List<Step> where it.size <= 8
+type Step = blink(Size) | undo | start_over | choose(Choice) | reload | other_tab
 
-test "a crown keeps its blinks until the player finishes it or takes them back" (
-  first: Leader,
-  steps: Steps,
-) {
+// Each round makes a blink, then another or takes some back, and then leaves in some way. The last
+// steps come back to each crown in turn.
+fn session(seed: Int) -> List<Step> {
+  choices = Choice.all.map(choice => Step.choose(choice))
+  exits = choices + [:reload, :other_tab]
+  var rng = random.new(seed), steps = List<Step>()
+  for _ in 0..8 {
+    changes: List<Step> = [:blink(Size(rng.below(5))), :undo, :start_over]
+    steps.push(:blink(Size(rng.below(5))))
+    steps.push(changes[rng.below(changes.size)])
+    steps.push(exits[rng.below(exits.size)])
+  }
+
+  steps + [:blink(0)] + choices
+}
+
+test "a crown keeps its blinks until the player finishes it or takes them back" {
   set_time_limit(120s)
   var tab = open_game("/?crown=4"), spare = open_game("/?crown=4"), spare_number = 4
   var number = 4, routes = Map<Int, List<Size>>()
-  for step in [Step.blink(first)] + steps + Choice.all.map(choice => Step.choose(choice)) {
+  spare.hide()
+  for step in session(each(1..=4)) {
     request = commissions()[number - 1].request
     edit route = routes.get_or_insert(number, [])
     match step {
       :blink(leader) => {
+        skip_to(tab, leader)
         blink_at(tab, leader)
         route.push(leader)
         if request.start.after(route).crown == request.wanted {
@@ -139,6 +153,8 @@ test "a crown keeps its blinks until the player finishes it or takes them back" 
       :other_tab => {
         (tab, spare) = (spare, tab)
         (number, spare_number) = (spare_number, number)
+        spare.hide()
+        tab.show()
       }
     }
 
@@ -153,4 +169,29 @@ fn expect_blinks(tab: BrowserTab, number: Int, route: [Size]) {
   expect tally(tab)[1] == "{route.size}"
   expect Riverbank.spelled(crown(tab), flock(tab))
     == commissions()[number - 1].request.start.after(route)
+}
+
+test "blinks on another crown in another tab disturb neither a scramble nor a finished crown" {
+  (first, second) = (open_game("/?crown=1"), open_game("/?crown=4"))
+  first.click("Blink")
+  second.click("Blink")
+  for tab in [first, second] { finish_scramble(tab) }
+  expect tally(first)[1] == "1" and tally(second)[1] == "1"
+  win_with(first, [3])
+  second.click("Undo")
+  expect tally(first) == ["7 of 7", "2", "1"]
+}
+
+test "when nothing can be saved, blinks and portraits still last for the visit" {
+  tab = open_game()
+  tab.set_storage_full(true)
+  win_with(tab, [3])
+  expect tab.is_visible("Your changes couldn't be saved on this device.")
+  for control in ["Dismiss", "Next crown"] { tab.click(control) }
+  blink_at(tab, 0)
+  expect not tab.is_visible("Dismiss")
+  for control in ["Album", "Play Twins", "Album", "Play The Quarrel"] { tab.click(control) }
+  win_with(tab, [3])
+  for control in ["Next crown", "Album"] { tab.click(control) }
+  expect tab.is_visible("2 portraits, 5 stars")
 }

@@ -1,0 +1,17 @@
+import ./commissions { commissions }
+
+test "a crown that's finished, or back at its start, takes no room" {
+  first_light = commissions()[0]
+  var unfinished = Unfinished {}
+  unfinished.keep(1, Game.after(first_light.request, [0]))
+  expect unfinished.routes.size == 1
+  unfinished.keep(1, Game.after(first_light.request, each<List<Size>>([], [0, 3])))
+  expect unfinished == Unfinished {}
+}
+
+test "saved blinks that the flock has no place for start the crown afresh" {
+  first_light = commissions()[0]
+  var unfinished = Unfinished {}
+  unfinished.routes[1] = [0, 6]
+  expect unfinished.resume(first_light) == Game(first_light.request)
+}
