@@ -277,6 +277,18 @@ test "the page fits a phone, with the request, the turtle and the Blink button a
   }
 }
 
+test "in a narrow window, the notebook doesn't cover the Hint button" {
+  tab = open_game()
+  tab.resize(720, 540)
+  expect not tab.bounding_box("Hint").overlaps(tab.bounding_box(css(".guide")))
+}
+
+test "on a small phone that's on its side, the glowing fliers and the Blink button are in view" {
+  tab = open_game()
+  tab.resize(667, 375)
+  for box in tab.bounding_boxes(css(".closest, .blink")) { expect box.y + box.height <= 375.0 }
+}
+
 test "pressing things at random breaks nothing" {
   set_time_limit(120s)
   tab = open_game()
