@@ -277,6 +277,25 @@ test "the page fits a phone, with the request, the turtle and the Blink button a
   }
 }
 
+// The sizes take in both sides of each step in the style sheet, down to the smallest phone.
+test "at every size, the request, the turtle and all the buttons are in view, and hold their words" {
+  set_time_limit(120s)
+
+  // This crown has the longest advice.
+  tab = open_game("/?crown=8")
+  for width in [320, 360, 559, 560, 640, 700, 701, 760, 1000, 1001, 1240, 1241] {
+    for height in [320, 375, 520, 521, 568, 640, 740, 741, 1024] {
+      if width < 560 and height < 568 { continue }
+      tab.resize(width, height)
+      size = "{width} by {height}"
+      boxes = tab.bounding_boxes(css(".wanted, .stage, .status-line, button"))
+      expect (size, boxes.filter(box => box.y + box.height > F64(height))) == (size, [])
+      expect (size, tab.overflows_horizontally(css("html, .controls, .request, .masthead, button")))
+        == (size, false)
+    }
+  }
+}
+
 test "in a narrow window, the notebook doesn't cover the Hint button" {
   tab = open_game()
   tab.resize(720, 540)
