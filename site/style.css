@@ -81,7 +81,7 @@ p, figure, dl, dd { margin: 0 }
 .controls {
   grid-area: controls;
   display: grid;
-  grid-template-columns: 1fr auto 1fr;
+  grid-template-columns: 1fr minmax(0, 11rem) 1fr;
   align-items: center;
   gap: 8px 16px;
   padding: 10px 16px 14px;
@@ -103,8 +103,10 @@ p, figure, dl, dd { margin: 0 }
 .controls :focus-visible { outline: 2px solid var(--paper); outline-offset: 2px }
 
 .blink {
-  min-width: 11rem;
+  container-type: inline-size;
+  width: 100%;
   height: 52px;
+  padding: 0;
   border: 0;
   border-radius: 26px;
   background: var(--gold);
@@ -115,6 +117,10 @@ p, figure, dl, dd { margin: 0 }
 
 .blink:hover { background: #ffda6b }
 .blink[aria-disabled="true"] { opacity: .55 }
+
+@container (max-width: 6.25rem) {
+  .blink svg { display: none }
+}
 
 /* The notebook */
 
@@ -216,7 +222,7 @@ p, figure, dl, dd { margin: 0 }
   .controls { column-gap: 6px; padding-inline: 8px }
   .status-line { display: grid; align-content: center; min-height: 2.8em; font-size: .85rem }
   .tools { gap: 0 }
-  .tools button { flex-direction: column; gap: 3px; height: auto; padding: 4px 7px; font-size: .72rem; white-space: nowrap }
+  .tools button { flex-direction: column; gap: 3px; height: auto; padding: 4px min(7px, 1.5vw); font-size: .72rem; white-space: nowrap }
 }
 
 /* In a low window, the notebook's drawings shrink. In a very low one, the field guide goes below. */
@@ -234,7 +240,7 @@ p, figure, dl, dd { margin: 0 }
       "stage masthead" auto
       "stage request" minmax(0, 1fr)
       "controls request" auto
-      "guide guide" auto / minmax(0, 1fr) 300px;
+      "guide guide" auto / minmax(0, 1fr) clamp(210px, 100vw - 400px, 300px);
     height: auto;
   }
 
@@ -242,13 +248,27 @@ p, figure, dl, dd { margin: 0 }
   .masthead h1 { font-size: .85rem }
   .request { align-content: start }
   .sketches svg { max-height: none }
-  .blink { min-width: 7rem; height: 44px }
+  .blink { height: 44px; font-size: 1.1rem }
   .guide ol { grid-template-columns: repeat(auto-fill, minmax(145px, 1fr)) }
+}
+
+/* On a small phone that's on its side, the notebook is narrower still. */
+
+@media (max-height: 520px) and (max-width: 700px) {
+  .masthead { margin: 0 12px; padding: 2px 0 }
+  .masthead h1 { font-size: .75rem }
+  .request { gap: 6px; padding: 8px 12px 0 }
+  .request h2 { font-size: 1.1rem }
+  .advice { font-size: .78rem }
+  .tally { padding: 0 }
+  .tally div { gap: 3px }
+  .tally dt { font-size: .7rem }
+  .tally dd { font-size: .95rem }
 }
 
 /* On an upright phone or tablet, the request goes above the picture and the field guide below. */
 
-@media (max-width: 700px), (max-width: 1000px) and (orientation: portrait) {
+@media (max-width: 559px), (max-width: 700px) and (min-height: 521px), (max-width: 1000px) and (orientation: portrait) {
   .game {
     grid-template: "masthead" auto "request" auto "stage" auto "controls" auto "guide" auto / minmax(0, 1fr);
     height: auto;
@@ -263,10 +283,10 @@ p, figure, dl, dd { margin: 0 }
   .request h2, .advice { grid-column: 1 / -1 }
   .tally { flex-direction: column; justify-content: center; padding: 0 0 0 4px }
   .tally div { justify-content: space-between }
-  .stage { height: clamp(280px, 100svh - 410px, 100vw) }
+  .stage { height: clamp(clamp(170px, 100svh - 365px, 280px), 100svh - 410px, 100vw) }
   .controls { grid-template-columns: auto minmax(0, 1fr) auto; row-gap: 4px; padding: 6px 4px 10px }
   .status-line { padding-inline: 8px; font-size: .82rem }
-  .blink { justify-self: center; width: 100%; min-width: 0; max-width: 14rem; padding: 0; font-size: 1.1rem }
+  .blink { justify-self: center; max-width: 14rem; font-size: clamp(.9rem, 4.6vw, 1.1rem) }
   .guide { margin: 0; padding-inline: 12px }
   .guide ol { grid-template-columns: repeat(auto-fill, minmax(145px, 1fr)) }
 }

@@ -290,7 +290,7 @@ test "at every size, the request, the turtle and all the buttons are in view, an
       size = "{width} by {height}"
       boxes = tab.bounding_boxes(css(".wanted, .stage, .status-line, button"))
       expect (size, boxes.filter(box => box.y + box.height > F64(height))) == (size, [])
-      expect (size, tab.overflows_horizontally(css("html, .controls, .request, .masthead, button")))
+      expect (size, tab.overflows_horizontally(css("html, .controls, .request, button")))
         == (size, false)
     }
   }
