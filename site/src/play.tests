@@ -56,6 +56,36 @@ test "holding Space down blinks only once" {
   expect tally(tab)[1] == "1"
 }
 
+test "a key that's held down makes one blink, whether or not it wins, and does nothing more" {
+  (key, is_on_button) = each(("space", false), ("space", true), ("enter", true))
+  (place, portraits) = each((0, 0), (3, 1))
+  tab = open_game()
+  tab.press("f")
+  skip_to(tab, place)
+  if is_on_button { tab.focus("Blink") }
+  tab.key_down(key)
+  for _ in 0..20 {
+    wait(200ms)
+    tab.key_repeat(key)
+  }
+
+  tab.key_up(key)
+  wait(4s)
+  expect heading(tab) == "No. 1 First Light" and tally(tab)[1] == "1"
+  expect tab.count(css("dialog.portrait")) == portraits
+}
+
+test "however soon the portrait is opened and closed, it doesn't come back" {
+  tab = open_game()
+  skip_to(tab, 3)
+  blink_at(tab, 3)
+  wait(each(0ms, 300ms, 1s))
+  if tab.count(css("dialog")) == 0 { tab.click("Portrait") }
+  tab.press("escape")
+  wait(2s)
+  expect tab.count(css("dialog")) == 0
+}
+
 test "Space on a button presses that button, and doesn't blink" {
   tab = open_game()
   tab.press_in("Hold", "space")
