@@ -57,11 +57,21 @@ pub view Controls() {
   </div>
 }
 
+// A key that's held down would otherwise go on pressing whichever button has the focus.
+pub fn ignore_held_press(event: KeyEvent) {
+  if event.repeat and event.key is " " | "Enter" { event.prevent_default() }
+}
+
 // It's one element in both its roles, so that it keeps the focus.
 view MainButton() {
   live is_won = play.game.is_won()
 
-  <button class="blink" aria-disabled={play.scramble is not none} on.click={play.press()}>
+  <button
+    class="blink"
+    aria-disabled={play.scramble is not none}
+    on.click={play.press()}
+    on.keydown={ignore_held_press(event)}
+  >
     <Icon name={if @is_won { icons.image } else { icons.eye_closed }}/>
     if @is_won { "Portrait" } else { "Blink" }
   </button>

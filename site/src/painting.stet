@@ -4,6 +4,7 @@ import icons { Icon }
 import widgets/dialog
 import ./album { Portrait, most_stars }
 import ./butterfly { Butterfly }
+import ./controls { ignore_held_press }
 import ./layout { perch_pose }
 import ./play
 import ./scenery { Scenery }
@@ -46,7 +47,12 @@ fn save_picture(portrait: Portrait) {
 }
 
 pub view PortraitDialog(portrait: Portrait) {
-  <dialog.Dialog class="portrait" aria-label="Your portrait" on.close={play.show(none)}>
+  <dialog.Dialog
+    class="portrait"
+    aria-label="Your portrait"
+    on.close={play.show(none)}
+    on.keydown={ignore_held_press(event)}
+  >
     <Painting id="portrait" portrait={portrait}/>
     <p class="verdict">{words.verdict(portrait)}</p>
     <div class="choices">

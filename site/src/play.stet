@@ -83,6 +83,7 @@ pub live can_blink = @scramble is none and not @game.is_won()
 
 // What the main button and the space bar do.
 pub fn press() {
+  present_portrait.stop()
   if @game.is_won() { show_portrait() } else { blink() }
 }
 
