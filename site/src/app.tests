@@ -327,6 +327,24 @@ test "on a small phone that's on its side, the glowing fliers and the Blink butt
   for box in tab.bounding_boxes(css(".closest, .blink")) { expect box.y + box.height <= 375.0 }
 }
 
+const style_sheet: Str = embed "../style.css"
+
+// The selector of each of the page's own rules that's written on one line and sets a background.
+fn selectors_with_backgrounds() -> List<Text> {
+  style_sheet.lines()
+    .filter(line => line.contains("\{") and line.contains("background"))
+    .map(line => copy line.cut('{').0.trim())
+}
+
+// Stet's notice has white words, and moves into whichever dialog is open.
+test "the page's styles don't repaint the notice that a save has failed" {
+  tab = open_game()
+  tab.set_storage_full(true)
+  win_with(tab, [3])
+  expect tab.count(css("dialog button", text: "Dismiss")) == 1
+  expect selectors_with_backgrounds().filter(it => tab.count(css(it, text: "Dismiss")) > 0) == []
+}
+
 test "pressing things at random breaks nothing" {
   set_time_limit(120s)
   tab = open_game()
