@@ -174,7 +174,7 @@ p, figure, dl, dd { margin: 0 }
 
 .game dialog { background: var(--paper); color: var(--ink) }
 .game dialog::backdrop { background: #0d2230b3 }
-.game dialog button:not(.primary, .tile) { background: var(--paper-shade) }
+.game dialog :is(header, .choices) button:not(.primary) { background: var(--paper-shade) }
 
 .game .portrait { width: min(30rem, 100vw - 24px); padding: 20px; text-align: center }
 .portrait > svg {
