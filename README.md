@@ -12,6 +12,16 @@ blinks to the circling flock, make the crown that's wanted, and earn a riverbank
 It's written in Stet, whose pages are experimental. It needs Node 22.15 or later to build, and has
 been tried only in Chromium.
 
+## Questions for the owner
+
+- Should a wild crown be made to take at least three blinks? Nothing enforces it, and the claims
+  would allow one that's finished at the start. None of 2.2 million that were tried takes fewer.
+  Enforcing it would change the crown of any number that does.
+- Should Undo take back Start over? It doesn't, and `R` starts over without asking.
+- Should the address always name the crown? It does once one has been chosen. The bare address, or a
+  link that names no crown, opens each visitor's first crown with no portrait. That suits a bookmark,
+  but a friend who's sent it may see a different crown.
+
 ## How to play
 
 - **Blink** with the button, the picture or Space. The two butterflies at the eyes join the flock,
@@ -23,7 +33,9 @@ been tried only in Chromium.
 - Par, the fewest blinks possible, earns three stars, and up to two blinks more earn two.
 - There are twelve commissions, in any order, and then wild crowns without end. `?crown=37` is the
   same crown for everyone. The album keeps your best portraits in this browser, and each can be
-  saved as an SVG file. A crown that's half made isn't kept over a reload.
+  saved as an SVG file.
+- A crown that's half made keeps its blinks until you finish it or take them back. You can try
+  another, reload or carry on in another tab. Blinks and portraits outlast a crash of the browser.
 
 ## The rules that it keeps
 
@@ -50,6 +62,9 @@ These are proved, for every crown and every flock:
 - A portrait is earned just when the turtle wears the wanted crown, and counts the blinks that made
   it. Par earns three stars, and up to two blinks more earn two. Adding a portrait to the album never
   loses a portrait or a better score, and leaves every other crown's alone.
+- A half-made crown that's put aside comes back with the same blinks, and putting it aside leaves
+  every other crown's alone.
+- Joining an earlier version's album to today's loses no portrait or better score, and makes none up.
 
 Where those proofs stop:
 
@@ -71,8 +86,12 @@ These are only tested:
 - That a number always gives the same crown. Tests pin crowns 1 to 100, 1,000 and 1,000,000,000, and
   open two of them in the page itself.
 - That a wild crown takes at least three blinks, which is tested for numbers 13 to 40.
+- That blinks and portraits reach the browser's storage and come back, after a reload or a simulated
+  crash, and in a second tab.
+- That the request, the turtle and the buttons are all in view, at about a hundred sizes of window
+  from 320 by 568, or 560 by 320. A smaller one may have to be scrolled.
 - That the two glowing fliers are the closest to the turtle's nose, and are the two that come in.
-- All that the page draws and says, the animation, the buttons and keys, and saving.
+- All that the page draws and says, the animation, the buttons and the keys.
 
 The sound is tested only for not breaking the game. Nothing checks how it sounds.
 
@@ -81,7 +100,12 @@ The sound is tested only for not breaking the game. Nothing checks how it sounds
 - The two nearest drinkers are the two at the eyes, so a blink never lifts a butterfly from higher up.
 - Every species likes one eye best, and then ranks the five perches above. One that runs out of
   favorites takes the eye that's still open. Between equals, the one that's sitting stays.
-- The flock waits while a scramble plays out, and another blink in that time is ignored.
+- The flock waits while a scramble plays out, and another blink in that time is ignored. A blink
+  counts, and is saved, once its scramble is over.
+- Holding a key down makes just one blink.
+- Play again takes up a replay that was left half made. Two tabs on one crown follow each other.
+- If the browser can't save, the page says so once, and keeps everything until it's closed. Saved
+  text that can't be read counts as empty.
 - The flock begins held for anyone whose device asks for less motion.
 - A link can name crowns up to 1,000,000,000. After that one comes the first that has no portrait.
 
@@ -91,7 +115,7 @@ It's all in site/src.
 
 | For | Files |
 |-|-|
-| The rules, with no vars or views | species, scramble, riverbank, request, game, album |
+| The rules, with no vars or views | species, scramble, riverbank, request, game, album, unfinished |
 | Making and solving crowns | commissions, wild, search, outlook |
 | Why the search misses nothing | proofs/search |
 | Positions, flights and sentences | layout, dance, words |
