@@ -32,11 +32,7 @@ pub fn Game.after(take request: Request, route: [Size]) -> Game {
   claim result.request == old request and result.route == route
 
   var game = Game(request)
-  for at, leader in route {
-    invariant game.request == old request and game.route == route[..at]
-
-    _ = game.advance(leader)
-  }
+  for leader in route { _ = game.advance(leader) }
 
   game
 }
