@@ -12,15 +12,11 @@ blinks to the circling flock, make the crown that's wanted, and earn a riverbank
 It's written in Stet, whose pages are experimental. It needs Node 22.15 or later to build, and has
 been tried only in Chromium.
 
-## Questions for the owner
+## What the owner has settled
 
-- Should a wild crown be made to take at least three blinks? Nothing enforces it, and the claims
-  would allow one that's finished at the start. None of 2.2 million that were tried takes fewer.
-  Enforcing it would change the crown of any number that does.
-- Should Undo take back Start over? It doesn't, and `R` starts over without asking.
-- Should the address always name the crown? It does once one has been chosen. The bare address, or a
-  link that names no crown, opens each visitor's first crown with no portrait. That suits a bookmark,
-  but a friend who's sent it may see a different crown.
+- Wild crowns stay as they are. That one takes at least three blinks is only tested.
+- Undo doesn't take back Start over.
+- The bare address stays each visitor's own: it opens their first crown with no portrait.
 
 ## How to play
 
@@ -36,6 +32,28 @@ been tried only in Chromium.
   saved as an SVG file.
 - A crown that's half made keeps its blinks until you finish it or take them back. You can try
   another, reload or carry on in another tab. Blinks and portraits outlast a crash of the browser.
+
+## The studio
+
+- **The riverbank.** The studio opens on the start of the crown being played. Any species can go on
+  any perch or in any place of a flock of three to seven. Edits last until another crown is begun,
+  and closing the studio leaves the game as it was.
+- **The list** has just the other crowns that blinks can make from there, each once, and each par is
+  the fewest blinks. Lowest par comes first, and ties go perch by perch from the left eye, shyer
+  species first. It can be narrowed by par, symmetry and the species on any perches. While it's
+  being worked out, the studio takes edits and offers nothing from an earlier riverbank.
+- **A studio crown** plays as any other does, and never freezes the page. Its title is plain text,
+  trimmed, cut to 24 characters, and "Studio Crown" if empty. Next crown goes to the first numbered
+  crown with no portrait.
+- **Its link** is `?from=WYWYWYW&flock=BWGBGB&to=YGBBYGY&title=Blue%20Moon`, with the title optional
+  and a capital for each color. If `from`, `flock` or `to` is there, `crown` is ignored. No link asks
+  for a crown that the page hasn't made by blinks: one that's malformed, or whose crown the studio
+  wouldn't list, says which and opens as the bare address does. Every crown has Copy link, which
+  shows the link if the browser won't copy it.
+- **The album** has a section for studio crowns that have a portrait or are half made, and counts
+  them in its totals. Two are the same just when `from`, `flock` and `to` are, and none is ever a
+  numbered crown. A portrait has the title under which its best score was first earned. Playing one
+  crown never changes another's portrait or blinks.
 
 ## The rules that it keeps
 
