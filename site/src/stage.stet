@@ -92,8 +92,9 @@ view Butterflies() {
     >
       <circle class="halo" r="56"/>
       <Butterfly species={flier}/>
+      // The star stays inside the halo, for which the frame has room all the way round.
       if is_hinted {
-        <path class="star" d="M0 -78l6 13 14 2 -10 10 2 14 -12 -7 -12 7 2 -14 -10 -10 14 -2Z"/>
+        <path class="star" d="M0 -56l6 13 14 2 -10 10 2 14 -12 -7 -12 7 2 -14 -10 -10 14 -2Z"/>
       }
     </g>
   }

@@ -77,3 +77,19 @@ test "the glow reaches one place to either side of the nose" {
   ends = attributes(open_game(), ".glow-end", "cx").map(x => x.to_float()?.round())
   expect ends == [some(305.0), some(-305.0)]
 }
+
+test "a hint's stars stay in the picture all the way round" {
+  set_time_limit(120s)
+  tab = open_game("/?crown=12")
+  (width, height) = each((1280, 800), (320, 568))
+  tab.resize(width, height)
+  tab.click("Hint")
+  stage = tab.bounding_box(css(".stage"))
+  for _ in 0..28 {
+    wait(400ms)
+    for star in tab.bounding_boxes(css(".star")) {
+      expect stage.y <= star.y and star.y + star.height <= stage.y + stage.height
+      expect stage.x <= star.x and star.x + star.width <= stage.x + stage.width
+    }
+  }
+}
