@@ -199,11 +199,11 @@ p, figure, dl, dd { margin: 0 }
 .album .choices { margin-top: 18px }
 
 .tiles { display: grid; grid-template-columns: repeat(auto-fill, minmax(136px, 1fr)); gap: 14px }
-.tile { display: grid; align-content: center; justify-items: center; height: auto; aspect-ratio: 700 / 820; padding: 0; transition: scale .15s }
+.tile { display: grid; align-content: start; justify-items: center; height: auto; padding: 0; transition: scale .15s }
 .tile:hover { scale: 1.04 }
 .tile svg { display: block; width: 100%; height: auto }
 .earned svg { box-shadow: 0 2px 8px #2f2a2259 }
-.waiting { gap: 2px; padding: 8px; border: 1px dashed #b5a374; border-radius: var(--radius); text-align: center; white-space: normal }
+.waiting { grid-template-rows: auto 1fr auto; align-items: center; gap: 2px; padding: 8px; border: 1px dashed #b5a374; border-radius: var(--radius); text-align: center; white-space: normal }
 .waiting[aria-current="true"] { border: 1px solid #d9b23c; background: #fffdf4 }
 .waiting strong { margin-top: 6px; font: 600 .9rem/1.2 var(--font-heading) }
 .waiting small { color: var(--faded-ink) }

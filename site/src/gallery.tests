@@ -1,5 +1,5 @@
 import json
-import test_tabs { css }
+import test_tabs { css, wait }
 import ./album { Album }
 import ./helpers {
   after_a_crash, attributes, blink_at, crown, finish_scramble, heading, letters, open_game, places,
@@ -139,4 +139,12 @@ test "each portrait is shown once, in the order of the crowns' numbers" {
   tab.click("Album")
   expect attributes(tab, ".earned", "aria-label")
     == ["See No. 12, 3 stars", "See No. 13, 3 stars", "See No. 40, 3 stars"]
+}
+
+test "the sketches of a row are in line, though the last commission's title takes two lines" {
+  tab = open_game()
+  tab.click("Album")
+  wait(1s)
+  sketches = tab.bounding_boxes(css(".waiting svg"))
+  for sketch in sketches[7..] { expect sketch.y == sketches[6].y }
 }
