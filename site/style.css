@@ -58,6 +58,7 @@ p, figure, dl, dd { margin: 0 }
 .closest .halo { opacity: 1 }
 
 .wish { stroke: #241c22; stroke-width: 2.5; stroke-linejoin: round; transition: opacity .4s }
+.wish text { fill: #0b0809; stroke: none; font-size: 30px; font-weight: 700; text-anchor: middle }
 .wish.granted { opacity: 0 }
 .wish circle { fill: none; stroke: none }
 .wish.spoiled circle { fill: #e0443066; stroke: #c22f1d; stroke-width: 5; stroke-dasharray: 12 10 }
@@ -158,6 +159,7 @@ p, figure, dl, dd { margin: 0 }
 }
 
 .specimen { grid-area: specimen; width: 52px }
+.letter { grid-area: specimen; place-self: start; width: 17px; margin: -4px -2px; border: 1px solid var(--ink); border-radius: 50%; color: #0b0809; font: 700 11px/15px var(--font-sans); text-align: center }
 .name { grid-area: name; font-size: .78rem; line-height: 1.3; text-align: center }
 .boldness { display: flex; justify-content: center; gap: 2px }
 .boldness i { width: 7px; height: 7px; border: 1px solid var(--faded-ink); border-radius: 50% }

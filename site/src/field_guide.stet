@@ -22,6 +22,7 @@ view Entry(species: Species) {
     <svg class="specimen" viewBox="-54 -46 108 92" aria-hidden="true">
       <Butterfly species={species}/>
     </svg>
+    <span class="letter" style.background-color={color(species)}>"{Char(species.letter)}"</span>
     <div class="name">
       <strong>{species.title}</strong>
       <span

@@ -50,7 +50,7 @@ pub view HelpDialog() {
       </li>
       <li>
         <strong>"Above the eyes, the crown only gets bolder."</strong>
-        " A tag shows the color that a perch still needs. Finish in par for three stars."
+        " A tag shows the color that a perch still needs, and that color's initial. Finish in par for three stars."
       </li>
     </ol>
     <div class="wide-only"><shortcuts.Sheet commands={commands}/></div>

@@ -56,7 +56,7 @@ view Glow(size: Size) {
   for i, end in [@from, @to] key i { <circle class="glow-end" cx={end.x} cy={end.y} r="8"/> }
 }
 
-// Beside each perch that isn't right yet, a tag in the color that's wanted there.
+// Beside each perch that isn't right yet, a tag with the wanted color and its letter.
 view Wishes() {
   for perch in Perch.all {
     wanted = play.game.request.wanted[Int(perch)]
@@ -69,7 +69,10 @@ view Wishes() {
       transform="translate({pose.x} {pose.y}) rotate({outward.round()})"
     >
       <circle r="56"/>
-      <path d="M46 0L62 -12A15 15 0 1 1 62 12Z" fill={color(wanted)}/>
+      <path d="M44 0L59 -15A22 22 0 1 1 59 15Z" fill={color(wanted)}/>
+      <text transform="translate(75 0) rotate({-outward.round()})" y="11">
+        "{Char(wanted.letter)}"
+      </text>
     </g>
   }
 }

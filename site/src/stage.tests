@@ -93,3 +93,9 @@ test "a hint's stars stay in the picture all the way round" {
     }
   }
 }
+
+test "each tag has its color's letter, which the field guide gives too" {
+  tab = open_game("/?crown=1000")
+  expect tab.texts(css(".wish text")).join("") == "BPYGYPO"
+  expect tab.texts(css(".guide .letter")).join("") == "BOGPYW"
+}
