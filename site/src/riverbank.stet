@@ -209,6 +209,10 @@ pub fn spelled_crown(letters: Str) -> Crown {
   [a, b, c, d, e, f, g]
 }
 
+pub fn spelling(butterflies: [Species]) -> Text {
+  butterflies.map(kind => "{Char(kind.letter)}").join("")
+}
+
 fn spelled(letters: Str) -> List<Species> {
   letters.bytes.map(
     letter => Species.all.first_where(kind => kind.letter == letter)

@@ -68,6 +68,37 @@ fn search(start: Riverbank, wanted: Crown) -> List<Size>? {
   none
 }
 
+// A shortest route to each crown that blinks can make. That to the starting crown is empty.
+pub fn shortest_routes(start: Riverbank) -> Map<Crown, List<Size>> {
+  claim every crown, route in result { leads_to(start, route, crown) }
+  claim every crown: Crown {
+    every other: List<Size> {
+      if leads_to(start, other, crown) {
+        result.get(crown) is some(route) and route.size <= other.size
+      }
+    }
+  }
+
+  var routes = Map<Crown, List<Size>>()
+  routes[start.crown] = []
+  var seen = Set.of([fingerprint(start)])
+  var leads: List<Lead> = [Lead { bank: start, route: [] }]
+  while not leads.is_empty() {
+    var further = List<Lead>()
+    for lead in leads {
+      for leader in 0..lead.bank.flock.size {
+        bank = lead.bank.blink(leader).after
+        if not routes.has(bank.crown) { routes[bank.crown] = lead.route + [leader] }
+        if seen.add(fingerprint(bank)) { further.push(Lead { bank, route: lead.route + [leader] }) }
+      }
+    }
+
+    leads = further
+  }
+
+  routes
+}
+
 // The flock is a circle, so riverbanks that differ only in how far it has turned offer the same
 // blinks. They get the same fingerprint.
 fn fingerprint(bank: Riverbank) -> Int {
