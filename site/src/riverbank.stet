@@ -201,21 +201,34 @@ pub fn Riverbank.after(self, route: [Size]) -> Riverbank {
 
 // Reads a riverbank that's written as a letter for each butterfly, such as "YWWWWWO" and "BGOP".
 pub fn Riverbank.spelled(crown: Str, flock: Str) -> Riverbank {
-  Riverbank { crown: spelled_crown(crown), flock: spelled(flock) }
+  Riverbank {
+    crown: spelled_crown(crown),
+    flock: read_butterflies(flock) else panic("no species has that letter"),
+  }
 }
 
 pub fn spelled_crown(letters: Str) -> Crown {
-  [a, b, c, d, e, f, g] = spelled(letters) else panic("a crown has seven perches")
-  [a, b, c, d, e, f, g]
+  read_crown(letters) else panic("a crown is seven species' letters")
 }
 
 pub fn spelling(butterflies: [Species]) -> Text {
   butterflies.map(kind => "{Char(kind.letter)}").join("")
 }
 
-fn spelled(letters: Str) -> List<Species> {
-  letters.bytes.map(
-    letter => Species.all.first_where(kind => kind.letter == letter)
-      else panic("no species has that letter")
-  )
+pub spec fn is_spelled(butterflies: [Species], letters: Str) -> Bool {
+  butterflies.size == letters.size and every at, kind in butterflies { kind.letter == letters[at] }
+}
+
+pub fn read_crown(letters: Str) -> Crown? {
+  [a, b, c, d, e, f, g] = try read_butterflies(letters) else return none
+  [a, b, c, d, e, f, g]
+}
+
+pub fn read_butterflies(letters: Str) -> List<Species>? {
+  var butterflies = List<Species>()
+  for letter in letters.bytes {
+    butterflies.push(try Species.all.first_where(kind => kind.letter == letter))
+  }
+
+  butterflies
 }
