@@ -178,6 +178,9 @@ p, figure, dl, dd { margin: 0 }
 .game dialog::backdrop { background: #0d2230b3 }
 .game dialog :is(header, .choices) button:not(.primary) { background: var(--paper-shade) }
 
+.game .trial { width: fit-content; outline: none }
+.working { display: flex; align-items: center; gap: 10px }
+
 .game .portrait { width: min(30rem, 100vw - 24px); padding: 20px; text-align: center }
 .portrait > svg {
   display: block;

@@ -4,7 +4,8 @@ import ./commissions { Commission, Light }
 import ./game { Game }
 import ./riverbank { Crown, leads_to }
 
-pub data Portrait { number: Int, title: Text, light: Light, crown: Crown, blinks: Size, par: Size }
+// A studio crown's portrait has no number.
+pub data Portrait { number: Int?, title: Text, light: Light, crown: Crown, blinks: Size, par: Size }
 pub Portrait is Json
 
 // A portrait is painted only of a turtle that's wearing the crown that was asked for.
@@ -16,7 +17,7 @@ pub fn Portrait.earned_by(game: Game, commission: Commission) -> Portrait? {
 
   // It's filed under its own crown, and scores blinks that really make that crown.
   claim if result is some(portrait) {
-    portrait.number == commission.number
+    portrait.number == commission.id.number()
       and (portrait.title, portrait.light) == (commission.title, commission.light)
       and portrait.par == game.request.route.size
       and portrait.blinks == game.route.size
@@ -25,7 +26,7 @@ pub fn Portrait.earned_by(game: Game, commission: Commission) -> Portrait? {
 
   if not game.is_won() { return none }
   Portrait {
-    number: commission.number,
+    number: commission.id.number(),
     title: commission.title,
     light: commission.light,
     crown: game.bank.crown,
@@ -43,26 +44,26 @@ pub fn Portrait.stars(self) -> Int {
   if @blinks <= @par { most_stars } else if @blinks <= @par + 2 { 2 } else { 1 }
 }
 
-// Each crown's best portrait, by the crown's number.
+// Each numbered crown's best portrait, by the crown's number.
 pub data Album { portraits: Map<Int, Portrait> = Map() }
 pub Album is Json
 
-pub fn Album.add(edit self, take portrait: Portrait) {
-  claim @portraits.get(old portrait.number) is some(kept) and kept.blinks <= old portrait.blinks
+pub fn Album.add(edit self, number: Int, take portrait: Portrait) {
+  claim @portraits.get(number) is some(kept) and kept.blinks <= old portrait.blinks
 
   // Playing a crown again never costs the player a portrait or a better score.
-  claim every number, earlier in old @portraits {
-    @portraits.get(number) is some(kept) and kept.blinks <= earlier.blinks
+  claim every other, earlier in old @portraits {
+    @portraits.get(other) is some(kept) and kept.blinks <= earlier.blinks
   }
 
   // Only this crown's place changes, and it holds this portrait or the one that it had.
-  claim every number: Int {
-    @portraits.get(number) == (old @portraits).get(number)
-      or (number == old portrait.number and @portraits.get(number) == old portrait)
+  claim every other: Int {
+    @portraits.get(other) == (old @portraits).get(other)
+      or (other == number and @portraits.get(other) == old portrait)
   }
 
-  if @portraits.get(portrait.number) is some(best) and best.blinks <= portrait.blinks { return }
-  @portraits[portrait.number] = portrait
+  if @portraits.get(number) is some(best) and best.blinks <= portrait.blinks { return }
+  @portraits[number] = portrait
 }
 
 // This album has a portrait of that crown, with a score that's at least as good.
@@ -72,16 +73,16 @@ spec fn Album.has_as_good(self, number: Int, blinks: Size) -> Bool {
 
 pub fn Album.joined(self, other: Album) -> Album {
   claim every number, own in @portraits { result.has_as_good(number, own.blinks) }
-  claim every added in other.portraits.values() { result.has_as_good(added.number, added.blinks) }
+  claim every number, added in other.portraits { result.has_as_good(number, added.blinks) }
 
   // It makes up no portrait or score.
   claim every number: Int {
     result.portraits.get(number) == @portraits.get(number)
-      or (result.portraits.get(number) is some(kept) and other.portraits.values().has(kept))
+      or result.portraits.get(number) == other.portraits.get(number)
   }
 
   var both = self
-  for portrait in other.portraits.values() { both.add(portrait) }
+  for number, portrait in other.portraits { both.add(number, portrait) }
   both
 }
 

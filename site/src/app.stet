@@ -1,6 +1,8 @@
 // A game in which a turtle blinks to arrange the butterflies on its head.
 import icons { Icon }
+import widgets/dialog
 import widgets/shortcuts
+import widgets/toasts
 import widgets/tooltips
 import ./chimes
 import ./controls { Controls }
@@ -26,19 +28,30 @@ view Page() {
   }
 
   <main class="game light" on.keydown={press_key(event)}>
-    <Masthead/>
-    <RequestCard/>
-    <Stage/>
-    <Controls/>
-    <FieldGuide/>
+    if not play.is_opening {
+      <Masthead/>
+      <RequestCard/>
+      <Stage/>
+      <Controls/>
+      <FieldGuide/>
+    }
     <tooltips.Tooltips/>
+    <toasts.ToastList/>
     match play.overlay {
-      :portrait(portrait) => <PortraitDialog portrait={portrait}/>
+      :portrait(id, portrait) => <PortraitDialog id={id} portrait={portrait}/>
       :album => <AlbumDialog/>
       :help => <help.HelpDialog/>
+      :trial(_) => <TrialDialog/>
       none => {}
     }
   </main>
+}
+
+// It goes by itself, as soon as the test is over.
+view TrialDialog() {
+  <dialog.AlertDialog class="trial" aria-label="Testing the crown" on.close={}>
+    <p class="working"><span class="spinner"></span>"Testing this crown by blinks…"</p>
+  </dialog.AlertDialog>
 }
 
 view Masthead() {

@@ -1,4 +1,5 @@
 // A studio crown, as a link or the album names it.
+import json { Json }
 import unicode
 import ./request { Request }
 import ./riverbank {
@@ -12,6 +13,8 @@ pub const most_fliers = 7
 // Anyone can write one of these down, so it may ask for a crown that can't be made.
 pub data Design { start: Riverbank, wanted: Crown }
   where fewest_fliers <= start.flock.size <= most_fliers
+
+pub Design is Json
 
 // Reads the three parts of a link, and returns none if any is malformed.
 pub fn Design.read(from: Str, flock: Str, to: Str) -> Design? {

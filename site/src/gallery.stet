@@ -2,62 +2,65 @@
 import icons { Icon }
 import widgets/dialog
 import ./album { Portrait }
-import ./commissions { Commission, commissions }
+import ./commissions { Commission, CrownId, commissions }
 import ./notebook { CrownedHead }
 import ./painting { Painting }
 import ./play
 
 pub view AlbumDialog() {
   live listed = commissions()
-  live wild =
-    play.album.portraits.values().filter(it => it.number > @listed.size).sorted_by(it => it.number)
-  live portraits = play.album.portraits.size.with_noun("portrait", "portraits")
+  live wild = play.album.portraits.keys().filter(number => number > @listed.size).sorted()
+  live portraits = play.album.portraits.size + play.studio_album.portraits.size
+  live stars = play.album.stars() + play.studio_album.stars()
 
   <dialog.Dialog class="album" aria-label="Album" on.close={play.show(none)}>
     <header>
       <h2>"Album"</h2>
-      <p>"{@portraits}, {play.album.stars().with_noun("star", "stars")}"</p>
+      <p>"{@portraits.with_noun("portrait", "portraits")}, {@stars.with_noun("star", "stars")}"</p>
       <button class="icon" aria-label="Close" on.click={play.show(none)}>
         <Icon name={icons.x}/>
       </button>
     </header>
     <div class="tiles">
-      for commission in @listed key commission.number {
-        if play.album.portraits.get(commission.number) is some(portrait) {
-          <Earned portrait={portrait}/>
+      for at, commission in @listed key at {
+        number = at + 1
+        if play.album.portraits.get(number) is some(portrait) {
+          <Earned id={commission.id} portrait={portrait}/>
         } else {
-          <Waiting commission={commission}/>
+          <Waiting number={number} commission={commission}/>
         }
       }
-      for portrait in @wild key portrait.number { <Earned portrait={portrait}/> }
+      for number in @wild {
+        <Earned id={:numbered(number)} portrait={play.album.portraits[number]}/>
+      }
     </div>
     <div class="choices">
-      <button on.click={play.begin_after(@listed.size)}>
+      <button on.click={play.begin_after(:numbered(@listed.size))}>
         <Icon name={icons.dices}/>"A wild crown"
       </button>
     </div>
   </dialog.Dialog>
 }
 
-view Earned(portrait: Portrait) {
+view Earned(id: CrownId, portrait: Portrait) {
   <button
     class="tile earned plain"
     aria-label="See {portrait.title}, {portrait.stars().with_noun("star", "stars")}"
-    on.click={play.show(:portrait(portrait))}
+    on.click={play.show(:portrait(id, portrait))}
   >
     <Painting portrait={portrait}/>
   </button>
 }
 
-view Waiting(commission: Commission) {
+view Waiting(number: Int, commission: Commission) {
   <button
     class="tile waiting plain"
     aria-label="Play {commission.title}"
-    aria-current={commission.number == play.commission.number}
-    on.click={play.begin(commission.number)}
+    aria-current={commission.id == play.commission.id}
+    on.click={play.begin(commission)}
   >
     <CrownedHead crown={commission.request.wanted} aria-hidden="true"/>
-    <strong>"{commission.number}. {commission.title}"</strong>
+    <strong>"{number}. {commission.title}"</strong>
     <small>"Par {commission.request.par()}"</small>
   </button>
 }

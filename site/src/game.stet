@@ -37,6 +37,21 @@ pub fn Game.after(take request: Request, route: [Size]) -> Game {
   game
 }
 
+// Saved text can be edited by hand, so blinks that can't be played count as none.
+pub fn Game.resumed(request: Request, kept: [Size]) -> Game {
+  claim result.request == request
+  claim if is_route(request.start, kept) { result.route == kept } else { result.route.is_empty() }
+
+  if request.start.can_follow(kept) { Game.after(request, kept) } else { Game(request) }
+}
+
+// Coming back to this crown should bring up these blinks. One that has been won starts afresh.
+pub fn Game.route_to_keep(self) -> List<Size> {
+  claim if @bank.crown == @request.wanted { result.is_empty() } else { result == @route }
+
+  if @is_won() { [] } else { @route }
+}
+
 pub fn Game.blinks(self) -> Size {
   claim result == @route.size
 

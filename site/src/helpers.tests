@@ -94,3 +94,33 @@ pub fn win_with(tab: BrowserTab, route: [Int]) {
 }
 
 pub fn heading(tab: BrowserTab) -> Text { tab.texts(css(".request h2")).join("") }
+
+// A studio crown is tested before it's played.
+pub fn finish_trial(tab: BrowserTab) {
+  expect becomes_true(5s, () => tab.count(css(".trial")) == 0)
+}
+
+pub fn open_link(address: Str) -> BrowserTab {
+  tab = open_game(address)
+  finish_trial(tab)
+  tab
+}
+
+pub fn follow_link(tab: BrowserTab, address: Str) {
+  tab.visit(address)
+  finish_trial(tab)
+}
+
+// Makes these blinks without waiting for the flock to come round.
+pub fn hurry_through(tab: BrowserTab, route: [Int]) {
+  for leader in route {
+    skip_to(tab, leader)
+    blink_at(tab, leader)
+  }
+
+  wait(1s)
+}
+
+pub const blue_moon = "/?from=WYWYWYW&flock=BWGBGB&to=YGBBYGY"
+pub const blue_moon_route: List<Int> = [2, 5, 4, 5, 4, 4, 5]
+pub const copy_of_first_light = "/?from=WYWYWYW&flock=YWYBOW&to=BYWYWYO"

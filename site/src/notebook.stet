@@ -9,7 +9,10 @@ import ./words
 
 pub view RequestCard() {
   <section class="request" aria-label="The request">
-    <h2><small>"No. {play.commission.number} "</small>{play.commission.title}</h2>
+    <h2>
+      if play.commission.id is :numbered(number) { <small>"No. {number} "</small> }
+      {play.commission.title}
+    </h2>
     <p class="advice">{play.commission.advice}</p>
     <div class="sketches">
       <Sketch class="wanted" caption="Wanted" crown={play.game.request.wanted}/>

@@ -4,9 +4,11 @@ import icons { Icon }
 import widgets/dialog
 import ./album { Portrait, most_stars }
 import ./butterfly { Butterfly }
+import ./commissions { CrownId }
 import ./controls { ignore_held_press }
 import ./layout { perch_pose }
 import ./play
+import ./riverbank { spelling }
 import ./scenery { Scenery }
 import ./species { Perch }
 import ./turtle
@@ -40,13 +42,18 @@ pub view Painting(portrait: Portrait, ...svg) {
 
 fn star_row(stars: Int) -> Text { "★".repeat(stars) + "☆".repeat(most_stars - stars) }
 
-fn save_picture(portrait: Portrait) {
+fn save_picture(id: CrownId) {
   painting = document.element("svg#portrait")
   markup = XMLSerializer().serialize_to_string(painting)
-  Files.download(Files.from_bytes("crown-{portrait.number}.svg", "image/svg+xml", markup))
+  name = match id {
+    :numbered(number) => "{number}"
+    :studio(design) => spelling(design.wanted)
+  }
+
+  Files.download(Files.from_bytes("crown-{name}.svg", "image/svg+xml", markup))
 }
 
-pub view PortraitDialog(portrait: Portrait) {
+pub view PortraitDialog(id: CrownId, portrait: Portrait) {
   <dialog.Dialog
     class="portrait"
     aria-label="Your portrait"
@@ -56,11 +63,11 @@ pub view PortraitDialog(portrait: Portrait) {
     <Painting id="portrait" portrait={portrait}/>
     <p class="verdict">{words.verdict(portrait)}</p>
     <div class="choices">
-      <button on.click={play.begin(portrait.number)}>
+      <button on.click={play.return_to(id, portrait.title)}>
         <Icon name={icons.rotate_ccw}/>"Play again"
       </button>
-      <button on.click={save_picture(portrait)}><Icon name={icons.download}/>"Save picture"</button>
-      <button class="primary" autofocus on.click={play.begin_after(portrait.number)}>
+      <button on.click={save_picture(id)}><Icon name={icons.download}/>"Save picture"</button>
+      <button class="primary" autofocus on.click={play.begin_after(id)}>
         "Next crown"<Icon name={icons.arrow_right}/>
       </button>
     </div>

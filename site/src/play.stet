@@ -1,19 +1,24 @@
 // The state of the game on the screen, and everything that the player can do to it.
 import router
 import storage
+import widgets/toasts
 import ./album { Album, Portrait }
+import ./background
 import ./chimes
+import ./commissions { Commission, CrownId }
 import ./dance { Dance, choreograph }
+import ./design { Design }
 import ./game { Game }
 import ./layout { Orbit }
+import ./link
 import ./outlook { Outlook }
+import ./studio_album { StudioAlbum }
 import ./unfinished { Unfinished }
 import ./wild { numbered }
 import ./words
 
 // How long each pair of fliers stays closest.
 const seconds_a_pair = 1.6
-const highest_linked_number = 1_000_000_000
 
 // Only the area `:unsent` outlasts a crash of the browser. Earlier versions of the page kept the
 // album outside it, so that one is still read.
@@ -28,18 +33,38 @@ live unfinished = storage.slot(
   on.outside_change: catch_up(),
 )
 
-pub type Overlay = portrait(Portrait) | album | help
+// Studio crowns have a slot of their own, so that an earlier version can't write over them.
+live saved_studio = storage.slot(
+  "crown-of-butterflies.studio",
+  StudioAlbum {},
+  area: :unsent,
+  on.outside_change: catch_up(),
+)
 
-pub var overlay: Overlay? = none
+pub live studio_album = @saved_studio.value
 
-// The address names the crown, so that it can be sent to a friend.
-fn linked_number() -> Int? {
-  number = try (try router.query("crown")).to_int()
-  if 1 <= number <= highest_linked_number { number } else { none }
+live kept_route = match @commission.id {
+  :numbered(number) => @unfinished.value.route(number)
+  :studio(design) => @studio_album.route(design)
 }
 
-pub var commission = numbered(linked_number() else @album.first_missing(1))
-pub var game = @unfinished.value.resume(@commission)
+// A studio crown that's to be played, once the page has made it by blinks.
+pub data Trial { design: Design, title: Text, is_from_link: Bool }
+
+pub type Overlay = portrait(CrownId, Portrait) | album | help | trial(Trial)
+
+pub var overlay: Overlay? = match link.opened() {
+  :studio(design, title) => :trial(Trial { design, title, is_from_link: true })
+  else => none
+}
+
+// While a link is being tested, there's no crown to show yet.
+pub live is_opening = @overlay is :trial(trial) and trial.is_from_link
+
+pub var commission =
+  numbered(if link.opened() is :numbered(number) { number } else { @album.first_missing(1) })
+
+pub var game = Game.resumed(@commission.request, @kept_route)
 pub var orbit = Orbit { size: @game.bank.flock.size }
 
 // A held flock waits, and moves only when the player asks for another pair.
@@ -111,19 +136,26 @@ fn finish_blink() {
   @report = words.report(finished)
   keep_blinks()
   portrait = Portrait.earned_by(@game, @commission) else return
-  @saved_album.change(it => it.add(portrait))
+  match @commission.id {
+    :numbered(number) => @saved_album.change(it => it.add(number, portrait))
+    :studio(design) => @saved_studio.change(it => it.add(design, portrait))
+  }
+
   chimes.fanfare()
   present_portrait()
 }
 
 fn keep_blinks() {
-  (number, played) = (@commission.number, @game)
-  @unfinished.change(it => it.keep(number, played))
+  (title, played) = (@commission.title, @game)
+  match @commission.id {
+    :numbered(number) => @unfinished.change(it => it.keep(number, played))
+    :studio(design) => @saved_studio.change(it => it.keep(design, title, played))
+  }
 }
 
 // A crown is the same in every tab, so that a blink in one never writes over another's.
 fn catch_up() {
-  if not @unfinished.value.agrees_with(@commission.number, @game) { resume() }
+  if @kept_route != @game.route_to_keep() { resume() }
 }
 
 // The player gets a moment with the finished crown before the portrait covers it.
@@ -136,19 +168,47 @@ action present_portrait() {
 
 fn show_portrait() {
   portrait = Portrait.earned_by(@game, @commission) else return
-  @overlay = :portrait(portrait)
+  @overlay = :portrait(@commission.id, portrait)
 }
 
 pub fn show(overlay: Overlay?) { @overlay = overlay }
 
-pub fn begin(number: Int) {
-  @commission = numbered(number)
-  router.replace("?crown={number}")
+pub fn begin(take commission: Commission) {
+  router.replace(link.address(commission.id, commission.title))
+  @commission = commission
   @overlay = none
   resume()
 }
 
-fn resume() { put_on_stage(@unfinished.value.resume(@commission)) }
+// Takes up a crown from the album, which doesn't keep the blinks that show that it can be made.
+pub fn return_to(id: CrownId, title: Str) {
+  match id {
+    :numbered(number) => begin(numbered(number))
+    :studio(_) if id == @commission.id => begin(Commission { ..@commission, title })
+    :studio(design) => @overlay = :trial(Trial { design, title, is_from_link: false })
+  }
+}
+
+task hold_trial {
+  restart on @overlay
+
+  :trial(trial) = @overlay else return
+  design = trial.design
+  if await background.run(() => design.tested()) is some(request) {
+    begin(Commission.from_studio(request, trial.title))
+  } else {
+    @overlay = none
+    refuse_link(words.unlisted(design))
+  }
+}
+
+task notice_malformed_link {
+  if link.opened() is :malformed { refuse_link(words.malformed) }
+}
+
+fn refuse_link(why: Str) { toasts.show(why, kind: :warning, duration: 0s) }
+
+fn resume() { put_on_stage(Game.resumed(@commission.request, @kept_route)) }
 
 fn put_on_stage(take game: Game) {
   @game = game
@@ -158,9 +218,9 @@ fn put_on_stage(take game: Game) {
 }
 
 // Past the last crown that a link can name, the numbers start again.
-pub fn begin_after(number: Int) {
-  next = @album.first_missing(number + 1)
-  begin(if next <= highest_linked_number { next } else { @album.first_missing(1) })
+pub fn begin_after(id: CrownId) {
+  next = @album.first_missing(if id is :numbered(number) { number + 1 } else { 1 })
+  begin(numbered(if next <= link.highest_number { next } else { @album.first_missing(1) }))
 }
 
 // In the middle of a scramble, this takes back the blink that set it off.

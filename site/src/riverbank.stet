@@ -1,4 +1,5 @@
 // Where every butterfly is between blinks, and what a blink does to them.
+import json { Json }
 import ./scramble { Seats, Visit, is_chain, is_truthful, perch_count, seats_after, settle, settled }
 import ./species { Perch, Species }
 
@@ -9,6 +10,7 @@ pub type Crown = [Species; perch_count]
 pub type Flock = List<Species> where it.size >= 2
 
 pub data Riverbank { crown: Crown, flock: Flock }
+pub Riverbank is Json
 
 // What a blink set off, and how it left the riverbank. Each of the two fliers starts a chain.
 pub data Blink { first_chain: List<Visit>, second_chain: List<Visit>, after: Riverbank }

@@ -13,5 +13,5 @@ test "saved blinks that the flock has no place for start the crown afresh" {
   first_light = commissions()[0]
   var unfinished = Unfinished {}
   unfinished.routes[1] = [0, 6]
-  expect unfinished.resume(first_light) == Game(first_light.request)
+  expect Game.resumed(first_light.request, unfinished.route(1)) == Game(first_light.request)
 }

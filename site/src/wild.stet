@@ -29,7 +29,7 @@ pub fn numbered(number: Int) -> Commission {
 // of one.
 fn wild_commission(number: Int) -> Commission {
   spec asked = result.request
-  claim result.number == number
+  claim result.id == :numbered(number)
 
   // Its par is the fewest blinks that can make it.
   claim is_blinks_away(asked.start, asked.wanted, asked.par()) and asked.par() <= 6
@@ -43,7 +43,7 @@ fn wild_commission(number: Int) -> Commission {
 
   route = shortest_route(best.start, best.wanted) else panic("a route has just led to this crown")
   Commission {
-    number,
+    id: :numbered(number),
     title: "{pick(edit rng, first_words)} {pick(edit rng, second_words)}",
     advice: "This is a wild crown, which the page has just dreamed up and played through. There are always more.",
     light: pick(edit rng, Light.all),

@@ -57,5 +57,5 @@ test "a number always gives the same wild crown, and the next number another" {
 
 test "the numbers run through the commissions, and then on into the wild" {
   expect numbered(1).title == "First Light" and numbered(12).title == "The Perfect Crown"
-  for number in 1..=14 { expect numbered(number).number == number }
+  for number in 1..=14 { expect numbered(number).id == :numbered(number) }
 }

@@ -1,5 +1,6 @@
 // What the page says about the game.
 import ./album { Portrait }
+import ./design { Design }
 import ./game { Game }
 import ./riverbank { Blink, Crown, Riverbank }
 import ./species { Perch }
@@ -55,3 +56,14 @@ pub fn spoiled(game: Game, perch: Perch) -> Text {
 pub const stuck = "No blinks can make the crown from here. Undo, and try another pair."
 
 pub const invitation = "Blink, and the drinkers fly off as the two glowing fliers come in."
+
+pub const malformed = "That link is malformed. It needs seven color letters for each crown, and three to seven for the flock."
+
+// Why the studio wouldn't list this crown.
+pub fn unlisted(design: Design) -> Str {
+  if design.wanted == design.start.crown {
+    "That link asks for the starting crown, which leaves nothing to make."
+  } else {
+    "That link asks for a crown that can't be made from its riverbank."
+  }
+}
