@@ -5,12 +5,12 @@ import ./play
 pub view Controls() {
   // A click doesn't move the focus to these buttons, so Space goes on blinking after an Undo.
   <div class="controls" on.mousedown.prevent={}>
-    <p class="status-line" class.hopeless={play.outlook.is_hopeless()} role="status">
+    <p class="status-line" class.hopeless={play.is_hopeless} role="status">
       {play.status}
     </p>
     <div class="tools">
       <button
-        class.urged={play.outlook.is_hopeless()}
+        class.urged={play.is_hopeless}
         disabled={not play.can_undo}
         data-tip="Take back a blink"
         data-tip-keys="Z"

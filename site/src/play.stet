@@ -82,19 +82,38 @@ pub var scramble_time = 0.0
 var report = ""
 var wants_hint = false
 
-pub live outlook = Outlook.of(@game)
+// The latest studio game that has been searched, and what was found.
+var searched: (Game, Outlook)? = none
+
+// This is none while a studio crown's search is going on. A numbered crown's is quick.
+pub live outlook: Outlook? = match @commission.id {
+  :numbered(_) => Outlook.of(@game)
+  :studio(_) => if @searched is some((game, found)) and game == @game { found } else { none }
+}
+
+task search_ahead {
+  run while @commission.id is :studio(_)
+  restart on @game
+
+  played = @game
+  found = await background.run(() => Outlook.of(played))
+  @searched = (played, found)
+}
+
+pub live is_hopeless = @outlook is some(found) and found.is_hopeless()
 
 // The place of the leading flier in the pair that a hint points to.
 pub live hinted: Size? = match @outlook {
-  :open(leader, _) if @wants_hint => leader
+  some(:open(leader, _)) if @wants_hint => leader
   else => none
 }
 
 pub live status = match @outlook {
-  :spoiled(perch) => words.spoiled(@game, perch)
-  :stuck => words.stuck
-  :open(leader, blinks_left) if @wants_hint => words.hint(@game.bank, leader, blinks_left)
-  :open(_, _) if @report.is_empty() and not @can_undo => words.invitation
+  some(:spoiled(perch)) => words.spoiled(@game, perch)
+  some(:stuck) => words.stuck
+  some(:open(leader, blinks_left)) if @wants_hint => words.hint(@game.bank, leader, blinks_left)
+  none if @wants_hint => words.searching
+  some(:open(_, _)) | none if @report.is_empty() and not @can_undo => words.invitation
   else => @report
 }
 
@@ -103,7 +122,7 @@ pub live leader = @orbit.leader()
 pub live forecast = @game.bank.blink(@leader).after.crown
 
 pub live can_undo = @scramble is not none or @game.blinks() > 0
-pub live can_hint = @scramble is none and @outlook is :open(_, _)
+pub live can_hint = @can_blink and not @is_hopeless
 pub live can_blink = @scramble is none and not @game.is_won()
 
 // What the main button and the space bar do.

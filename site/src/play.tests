@@ -2,8 +2,8 @@ import random
 import test_tabs { BrowserTab, css, wait }
 import ./commissions { commissions }
 import ./helpers {
-  after_a_crash, blink_at, closest, crown, finish_scramble, flock, heading, open_game, skip_to,
-  tally, win_with,
+  after_a_crash, blink_at, closest, copy_of_first_light, crown, finish_scramble, flock, heading,
+  hurry_through, open_game, open_link, skip_to, tally, win_with,
 }
 import ./riverbank { Riverbank }
 
@@ -224,4 +224,26 @@ test "when nothing can be saved, blinks and portraits still last for the visit" 
   win_with(tab, [3])
   for control in ["Next crown", "Album"] { tab.click(control) }
   expect tab.is_visible("2 portraits, 5 stars")
+}
+
+test "a studio crown gets hints, and one that's asked for during the search comes when it's over" {
+  tab = open_link("/?from=WWWWWWW&flock=BOG&to=BWWGWWO")
+  hurry_through(tab, [0, 2])
+  for control in ["Undo", "Hint"] { tab.click(control) }
+  expect helpers.status(tab) == "Looking for the best pair…" and tab.count(css(".star")) == 0
+  wait(100ms)
+  expect helpers.status(tab).starts_with("Blink for the starred") and tab.count(css(".star")) == 2
+}
+
+test "a studio crown gets both warnings, and neither outlasts its position" {
+  (address, route, warning) = each<(Text, List<Int>, Text)>(
+    (copy_of_first_light, [2], "The Sulphur on the left crest will never"),
+    ("/?from=YWWYWWY&flock=OBBOOG&to=WYOBOYW", [0, 0, 5], "No blinks can make the crown"),
+  )
+
+  tab = open_link(address)
+  hurry_through(tab, route)
+  expect helpers.status(tab).starts_with(warning) and tab.is_disabled("Hint")
+  tab.click("Undo")
+  expect tab.count(css(".hopeless, .spoiled")) == 0 and not tab.is_disabled("Hint")
 }

@@ -3,6 +3,7 @@ import math { tau }
 import ./butterfly { Butterfly, color }
 import ./dance { Dance, lids_at }
 import ./layout { Orbit, orbit_half_height, orbit_half_width, orbit_y, perch_pose }
+import ./outlook { Outlook }
 import ./play
 import ./riverbank { Riverbank }
 import ./scenery { Scenery }
@@ -64,7 +65,7 @@ view Wishes() {
     outward = pose.y.atan2(pose.x) * 360.0 / tau
     <g
       class="wish"
-      class.spoiled={play.outlook == :spoiled(perch)}
+      class.spoiled={play.outlook == Outlook.spoiled(perch)}
       class.granted={play.game.is_matched(perch)}
       transform="translate({pose.x} {pose.y}) rotate({outward.round()})"
     >

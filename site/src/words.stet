@@ -53,6 +53,8 @@ pub fn spoiled(game: Game, perch: Perch) -> Text {
   "The {sitter} on the {perch.title} will never give way to a {wanted}. Undo, and try another pair."
 }
 
+pub const searching = "Looking for the best pair…"
+
 pub const stuck = "No blinks can make the crown from here. Undo, and try another pair."
 
 pub const invitation = "Blink, and the drinkers fly off as the two glowing fliers come in."
