@@ -9,7 +9,7 @@ test "a dance starts where the butterflies were, and leaves them where the rules
   fliers: [Species; 8],
   turn: Turn,
 ) {
-  size = each(5..=8)
+  size = each(3..=8)
   bank = Riverbank { crown, flock: fliers[..size] }
   orbit = Orbit { size, turn: 0.0 }.advanced(F64(turn) / 10.0)
   dance = choreograph(bank, orbit)

@@ -2,7 +2,7 @@
 const nose = Pose { x: 0.0, y: 56.0 }
 
 test "the leader and the flier behind it really are the two closest to the nose" {
-  size = each(5..=8)
+  size = each(3..=8)
   for step in 0..size * 20 {
     orbit = Orbit { size, turn: (F64(step) + 0.5) / 20.0 }
     by_distance = List
@@ -22,7 +22,7 @@ type Tenths = Int where -200 <= it <= 200
 test "however the orbit moves, the leader is the last flier to have passed the nose" (
   moves: List<Tenths>,
 ) {
-  size = each(5..=8)
+  size = each(3..=8)
 
   // It starts between two tenths, so that rounding never decides who leads.
   var orbit = Orbit { size, turn: 0.05 }, tenths = 0

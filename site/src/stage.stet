@@ -50,7 +50,10 @@ view Glow(size: Size) {
   live orbit = Orbit { size }
   live from = @orbit.pose_past_nose(-1.0)
   live to = @orbit.pose_past_nose(1.0)
-  live stretch = "M{@from.x} {@from.y}A{orbit_half_width} {orbit_half_height} 0 0 1 {@to.x} {@to.y}"
+
+  // In a flock of three, the stretch goes more than halfway round.
+  live arc = "A{orbit_half_width} {orbit_half_height} 0 {Int(size < 4)} 1"
+  live stretch = "M{@from.x} {@from.y}{@arc} {@to.x} {@to.y}"
 
   <ellipse class="orbit" cy={orbit_y} rx={orbit_half_width} ry={orbit_half_height}/>
   <path class="glow" d={@stretch}/>

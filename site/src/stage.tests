@@ -1,5 +1,5 @@
 import test_tabs { BrowserTab, css, wait }
-import ./helpers { attributes, blink_at, closest, open_game, places, ring }
+import ./helpers { attributes, blink_at, closest, open_game, open_link, places, ring }
 
 with test_tabs
 
@@ -98,4 +98,10 @@ test "each tag has its color's letter, which the field guide gives too" {
   tab = open_game("/?crown=1000")
   expect tab.texts(css(".wish text")).join("") == "BPYGYPO"
   expect tab.texts(css(".guide .letter")).join("") == "BOGPYW"
+}
+
+test "the glow follows the orbit under the nose, however small the flock" {
+  tab = open_link("/?from=WWWWWWW&to=BWWWWWO&flock=" + each("BOG", "BOGG", "BOGGG"))
+  (glow, orbit) = (tab.bounding_box(css(".glow")), tab.bounding_box(css(".orbit")))
+  expect (glow.y + glow.height - orbit.y - orbit.height).abs() < 3.0
 }
