@@ -202,6 +202,9 @@ p, figure, dl, dd { margin: 0 }
 .album header p { flex: 1; margin: 0; color: var(--faded-ink); white-space: nowrap }
 
 .album .choices { margin-top: 18px }
+.studio-crowns { margin-top: 18px; padding-top: 14px; border-top: 1px solid var(--paper-shade) }
+.studio-crowns h3 { margin-bottom: 10px; font-size: 1.2rem }
+.studio-crowns p { color: var(--faded-ink) }
 
 .tiles { display: grid; grid-template-columns: repeat(auto-fill, minmax(136px, 1fr)); gap: 14px }
 .tile { display: grid; align-content: start; justify-items: center; height: auto; padding: 0; transition: scale .15s }
@@ -210,7 +213,7 @@ p, figure, dl, dd { margin: 0 }
 .earned svg { box-shadow: 0 2px 8px #2f2a2259 }
 .waiting { grid-template-rows: auto 1fr auto; align-items: center; gap: 2px; padding: 8px; border: 1px dashed #b5a374; border-radius: var(--radius); text-align: center; white-space: normal }
 .waiting[aria-current="true"] { border: 1px solid #d9b23c; background: #fffdf4 }
-.waiting strong { margin-top: 6px; font: 600 .9rem/1.2 var(--font-heading) }
+.waiting strong { margin-top: 6px; font: 600 .9rem/1.2 var(--font-heading); overflow-wrap: anywhere }
 .waiting small { color: var(--faded-ink) }
 
 .game .help { width: min(36rem, 100vw - 24px); max-width: none; line-height: 1.45 }

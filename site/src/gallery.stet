@@ -3,9 +3,11 @@ import icons { Icon }
 import widgets/dialog
 import ./album { Portrait }
 import ./commissions { Commission, CrownId, commissions }
+import ./design { Design }
 import ./notebook { CrownedHead }
 import ./painting { Painting }
 import ./play
+import ./studio_album { HalfMade }
 
 pub view AlbumDialog() {
   live listed = commissions()
@@ -39,7 +41,26 @@ pub view AlbumDialog() {
         <Icon name={icons.dices}/>"A wild crown"
       </button>
     </div>
+    <StudioCrowns/>
   </dialog.Dialog>
+}
+
+// As with a numbered crown, a replay that's half made is taken up from its portrait.
+view StudioCrowns() {
+  live kept = play.studio_album
+
+  <section class="studio-crowns" aria-label="Studio crowns">
+    <h3>"Studio crowns"</h3>
+    if @kept.portraits.is_empty() and @kept.half_made.is_empty() {
+      <p>"Crowns from the studio are kept here, once you've begun them."</p>
+    }
+    <div class="tiles">
+      for design, portrait in @kept.portraits { <Earned id={:studio(design)} portrait={portrait}/> }
+      for design, half_made in @kept.half_made if not @kept.portraits.has(design) {
+        <Begun design={design} half_made={half_made}/>
+      }
+    </div>
+  </section>
 }
 
 view Earned(id: CrownId, portrait: Portrait) {
@@ -62,5 +83,18 @@ view Waiting(number: Int, commission: Commission) {
     <CrownedHead crown={commission.request.wanted} aria-hidden="true"/>
     <strong>"{number}. {commission.title}"</strong>
     <small>"Par {commission.request.par()}"</small>
+  </button>
+}
+
+view Begun(design: Design, half_made: HalfMade) {
+  <button
+    class="tile waiting plain"
+    aria-label="Play {half_made.title}, half made"
+    aria-current={play.commission.id == :studio(design)}
+    on.click={play.return_to(:studio(design), half_made.title)}
+  >
+    <CrownedHead crown={design.wanted} aria-hidden="true"/>
+    <strong>{half_made.title}</strong>
+    <small>"Half made, {half_made.route.size.with_noun("blink", "blinks")}"</small>
   </button>
 }

@@ -1,9 +1,10 @@
 import json
-import test_tabs { css, wait }
+import test_tabs { BrowserTab, css, wait }
 import ./album { Album }
 import ./helpers {
-  after_a_crash, attributes, blink_at, crown, finish_scramble, heading, letters, open_game, places,
-  ring, tally, win_with,
+  after_a_crash, attributes, blink_at, blue_moon, blue_moon_route, copy_of_first_light, crown,
+  finish_scramble, finish_trial, follow_link, heading, hurry_through, letters, open_game, open_link,
+  places, ring, status, tally, win_with,
 }
 
 with test_tabs
@@ -154,4 +155,76 @@ test "the sketches of a row are in line, though the last commission's title take
   wait(1s)
   sketches = tab.bounding_boxes(css(".waiting svg"))
   for sketch in sketches[7..] { expect sketch.y == sketches[6].y }
+}
+
+fn studio_tiles(tab: BrowserTab) -> List<Text> {
+  List.filled_by(
+    tab.count(css(".studio-crowns .tile")),
+    at => tab.name_of(css(".studio-crowns .tile:nth-child({at + 1})")),
+  )
+}
+
+test "a studio crown has one portrait, whatever it's called, and can be played again from it" {
+  set_time_limit(120s)
+  tab = open_link(blue_moon + "&title=Blue%20Moon")
+  hurry_through(tab, blue_moon_route)
+  follow_link(tab, blue_moon + "&title=Other")
+  hurry_through(tab, blue_moon_route)
+  tab.click("Play again")
+  hurry_through(tab, [2])
+  tab.visit("/")
+  tab.click("Album")
+  expect tab.is_visible("1 portrait, 3 stars") and studio_tiles(tab) == ["See Blue Moon, 3 stars"]
+  for control in ["See Blue Moon, 3 stars", "Play again"] { tab.click(control) }
+  finish_trial(tab)
+  expect heading(tab) == "Blue Moon" and tally(tab)[1..] == ["1", "7"]
+}
+
+test "a half-made studio crown is in the album until its blinks are taken back" {
+  tab = open_link("/?from=WWWWWWW&flock=BOG&to=BWWGWWO")
+  hurry_through(tab, [2])
+  tab.click("Hint")
+  expect crown(tab) == "BWWGWWW" and status(tab).ends_with("The crown is 2 blinks away.")
+  follow_link(tab, "/?from=WWWWWWW&flock=BOG&to=WWWGWWW")
+  expect tally(tab)[1..] == ["0", "2"]
+  tab.click("Album")
+  expect tab.texts(css(".studio-crowns .tile")) == ["Studio Crown Half made, 1 blink"]
+  expect letters(tab, ".studio-crowns .sketched") == "BWWGWWO"
+  expect tab.is_visible("0 portraits, 0 stars")
+  tab.click("Play Studio Crown, half made")
+  finish_trial(tab)
+  expect crown(tab) == "BWWGWWW" and tally(tab)[1..] == ["1", "3"]
+  expect tab.address() == "/?from=WWWWWWW&flock=BOG&to=BWWGWWO"
+  for control in ["Undo", "Album"] { tab.click(control) }
+  expect crown(tab) == "WWWWWWW" and studio_tiles(tab).is_empty()
+}
+
+test "studio portraits from two tabs at once add to an earlier version's album" {
+  first = open_link(copy_of_first_light + "&title=One")
+  second = open_link("/?from=WWWWWWW&flock=BOG&to=BWWWWWO&title=Two")
+  first.store(
+    :unsent,
+    "crown-of-butterflies.album",
+    `{"portraits":[[1,{"number":1,"title":"First Light","light":"dawn","crown":`
+      + `["morpho","sulphur","white","sulphur","white","sulphur","julia"],"blinks":2,"par":1}]]}`,
+  )
+  helpers.skip_to(first, 3)
+  for tab in [first, second] { tab.click("Blink") }
+  wait(5s)
+  first.press("escape")
+  first.click("Album")
+  expect first.is_visible("3 portraits, 8 stars") and first.is_visible("See First Light, 2 stars")
+  expect studio_tiles(first).sorted() == ["See One, 3 stars", "See Two, 3 stars"]
+}
+
+test "a long title fits its portrait, which can be saved" {
+  tab = open_link(copy_of_first_light + "&title=%3C%01" + each("W", "n", "%E8%9D%B6").repeat(22))
+  hurry_through(tab, [3])
+  wait(2s)
+  (title, picture) =
+    (tab.bounding_boxes(css("#portrait text"))[0], tab.bounding_box(css("#portrait")))
+  expect title.width < picture.width * 0.93
+  tab.click("Save picture")
+  [file] = tab.downloads() else panic("there should be one download")
+  expect file.name == "crown-BYWYWYO.svg" and file.text().contains(">&lt; ")
 }
