@@ -126,7 +126,10 @@ p, figure, dl, dd { margin: 0 }
 /* The notebook */
 
 .request { grid-area: request; display: grid; gap: 10px; padding: 14px 20px 0 }
-.request h2 { font-size: 1.6rem; line-height: 1.1 }
+.request > header { display: grid; grid-template-columns: minmax(0, 1fr) auto; align-items: center }
+.request h2 { font-size: 1.6rem; line-height: 1.1; overflow-wrap: anywhere }
+.share { flex-direction: column; gap: 2px; height: 44px; margin: -12px -8px -12px 0; padding: 0 6px; color: var(--ink); font-size: .72rem }
+.share:not(:hover) { background: none; box-shadow: none }
 .request h2 small { color: var(--faded-ink); font-size: 1rem; font-weight: 400 }
 .advice { color: var(--faded-ink); font-size: .9rem; line-height: 1.35 }
 
@@ -177,6 +180,9 @@ p, figure, dl, dd { margin: 0 }
 .game dialog { background: var(--paper); color: var(--ink) }
 .game dialog::backdrop { background: #0d2230b3 }
 .game dialog :is(header, .choices) button:not(.primary) { background: var(--paper-shade) }
+
+.refused textarea { font-size: 1rem; word-break: break-all; resize: none }
+.refused .choices { margin-top: 12px }
 
 .game .trial { width: fit-content; outline: none }
 .working { display: flex; align-items: center; gap: 10px }
@@ -288,7 +294,7 @@ p, figure, dl, dd { margin: 0 }
   .request h2 { font-size: 1.25rem }
   .advice { font-size: .82rem }
   .sketches svg { max-height: 13svh }
-  .request h2, .advice { grid-column: 1 / -1 }
+  .request > header, .advice { grid-column: 1 / -1 }
   .tally { flex-direction: column; justify-content: center; padding: 0 0 0 4px }
   .tally div { justify-content: space-between }
   .stage { height: clamp(clamp(170px, 100svh - 365px, 280px), 100svh - 410px, 100vw) }

@@ -12,7 +12,10 @@ import ./help
 import ./notebook { RequestCard }
 import ./painting { PortraitDialog }
 import ./play
+import ./sharing { BrowserCopier, Copier }
 import ./stage { Stage }
+
+with Copier = BrowserCopier {}
 
 view Page() {
   var listener = shortcuts.Listener()

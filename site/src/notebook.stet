@@ -3,16 +3,20 @@ import ./butterfly { Butterfly }
 import ./layout { perch_pose }
 import ./play
 import ./riverbank { Crown }
+import ./sharing { CopyLink }
 import ./species { Perch }
 import ./turtle
 import ./words
 
 pub view RequestCard() {
   <section class="request" aria-label="The request">
-    <h2>
-      if play.commission.id is :numbered(number) { <small>"No. {number} "</small> }
-      {play.commission.title}
-    </h2>
+    <header>
+      <h2>
+        if play.commission.id is :numbered(number) { <small>"No. {number} "</small> }
+        {play.commission.title}
+      </h2>
+      <CopyLink class="ghost share" commission={play.commission} on.mousedown.prevent={}/>
+    </header>
     <p class="advice">{play.commission.advice}</p>
     <div class="sketches">
       <Sketch class="wanted" caption="Wanted" crown={play.game.request.wanted}/>
