@@ -35,15 +35,16 @@ p, figure, dl, dd { margin: 0 }
   align-items: center;
   justify-content: space-between;
   margin: 0 20px;
-  padding: 10px 0 8px;
+  padding: 6px 0 4px;
   border-bottom: 1px solid var(--paper-shade);
 }
 
-.masthead h1 { font-size: 1.1rem; font-style: italic; font-weight: 500 }
+.masthead h1 { font-size: 1.1rem; line-height: 1.1; font-style: italic; font-weight: 500 }
 
-.masthead nav { display: flex; margin-right: -8px }
-.masthead button { color: var(--ink) }
-.masthead button:not(:hover) { background: none; box-shadow: none }
+.masthead nav { display: flex; align-items: center; margin-right: -8px }
+.masthead button, .stacked { color: var(--ink) }
+:is(.masthead button, .stacked):not(:hover) { background: none; box-shadow: none }
+.stacked { flex-direction: column; gap: 2px; height: 40px; padding: 0 6px; font-size: .72rem }
 
 /* The picture */
 
@@ -128,8 +129,7 @@ p, figure, dl, dd { margin: 0 }
 .request { grid-area: request; display: grid; gap: 10px; padding: 14px 20px 0 }
 .request > header { display: grid; grid-template-columns: minmax(0, 1fr) auto; align-items: center }
 .request h2 { font-size: 1.6rem; line-height: 1.1; overflow-wrap: anywhere }
-.share { flex-direction: column; gap: 2px; height: 44px; margin: -12px -8px -12px 0; padding: 0 6px; color: var(--ink); font-size: .72rem }
-.share:not(:hover) { background: none; box-shadow: none }
+.request .stacked { margin: -10px -8px -10px 0 }
 .request h2 small { color: var(--faded-ink); font-size: 1rem; font-weight: 400 }
 .advice { color: var(--faded-ink); font-size: .9rem; line-height: 1.35 }
 
@@ -203,9 +203,9 @@ p, figure, dl, dd { margin: 0 }
 @keyframes develop { from { filter: sepia(1) brightness(1.7) contrast(.5); rotate: 3deg; scale: .92 } }
 
 .game .album { width: min(62rem, 100vw - 24px); max-width: none; padding: 20px }
-.album header { display: flex; flex-wrap: wrap; align-items: center; gap: 8px 12px; margin-bottom: 16px }
-.album h2 { margin: 0; font-size: 1.6rem }
-.album header p { flex: 1; margin: 0; color: var(--faded-ink); white-space: nowrap }
+:is(.album, .studio) > header { display: flex; flex-wrap: wrap; align-items: center; gap: 8px 12px; margin-bottom: 16px }
+:is(.album, .studio) h2 { margin: 0; font-size: 1.6rem }
+:is(.album, .studio) > header p { flex: 1; margin: 0; color: var(--faded-ink); white-space: nowrap }
 
 .album .choices { margin-top: 18px }
 .studio-crowns { margin-top: 18px; padding-top: 14px; border-top: 1px solid var(--paper-shade) }
@@ -229,6 +229,42 @@ p, figure, dl, dd { margin: 0 }
 .help .shortcuts { display: block; columns: 2; column-gap: 28px }
 .help .shortcuts > * { break-inside: avoid }
 .help .choices { margin-top: 16px }
+
+/* The studio. Its bench scrolls as one, unless there's room for the list beside the riverbank. */
+
+.game .studio { display: flex; flex-direction: column; width: min(74rem, 100vw - 24px); max-width: none; height: min(54rem, 100dvh - 24px); max-height: none; padding: 0; overflow: hidden; --edge: 12px }
+.studio > header { flex-wrap: nowrap; margin: 0; padding: 10px var(--edge); border-bottom: 1px solid var(--paper-shade) }
+.studio > header p { font-size: .9rem; line-height: 1.15; white-space: normal }
+.studio > header h2 { flex: none }
+.studio h3 { font-size: 1.05rem }
+.studio h3 small { color: var(--faded-ink); font: .8rem var(--font-sans) }
+.bench { flex: 1; min-height: 0; margin: 0; overflow-y: auto }
+
+.riverbank { display: grid; grid-template-columns: repeat(auto-fit, minmax(250px, 1fr)); align-content: start; align-items: center; gap: 12px 20px; padding: var(--edge) }
+.perches { position: relative; max-width: 340px; margin: 8px auto 0 }
+.perches > svg { display: block; border-radius: var(--radius) }
+.perches > div { position: absolute; width: 20%; translate: -50% -50% }
+.perches .picker { border-radius: 50%; background: #fffdf4cc }
+
+.fliers { display: grid; gap: 8px }
+.fliers .pickers > :nth-child(-n + 2) .picker { border-color: #d9b23c; background: #ffeea0 }
+.fliers .choices { flex-wrap: nowrap }
+.fliers .choices button { flex: 1; min-height: 40px; padding-inline: 6px }
+
+.pickers { display: grid; grid-template-columns: repeat(7, minmax(0, 1fr)); gap: 3px; max-width: 380px; text-align: center }
+.pickers > div > small { display: block; margin-top: 2px; color: var(--faded-ink); font-size: .7rem; line-height: 1.1 }
+.picker { position: relative; display: grid; place-items: center; width: 100%; min-width: 0; height: auto; min-height: 0; aspect-ratio: 1; padding: 1px; border: 1px solid #c9b98f; background: #fffdf4; box-shadow: none }
+.picker:hover { border-color: var(--ink) }
+.picker::after { display: none }
+.picker svg { width: 100%; height: auto }
+.species [role="option"] { min-height: 40px }
+.species svg { width: 32px; height: 32px }
+
+@media (min-width: 760px) and (min-height: 560px) {
+  .game .studio { --edge: 20px }
+  .bench { display: grid; grid-template: minmax(0, 1fr) / clamp(300px, 32vw, 380px) minmax(0, 1fr); overflow: hidden }
+  .riverbank { overflow-y: auto; border-right: 1px solid var(--paper-shade) }
+}
 
 /* Where the row of buttons is short of room, each has its word under its icon. */
 
@@ -269,7 +305,7 @@ p, figure, dl, dd { margin: 0 }
 /* On a small phone that's on its side, the notebook is narrower still. */
 
 @media (max-height: 520px) and (max-width: 700px) {
-  .masthead { margin: 0 12px; padding: 2px 0 }
+  .masthead { flex-wrap: wrap; margin: 0 12px; padding: 2px 0 }
   .masthead h1 { font-size: .75rem }
   .request { gap: 6px; padding: 8px 12px 0 }
   .request h2 { font-size: 1.1rem }
@@ -288,7 +324,7 @@ p, figure, dl, dd { margin: 0 }
     height: auto;
   }
 
-  .masthead { margin: 0 12px; padding: 2px 0 }
+  .masthead { flex-wrap: nowrap; margin: 0 12px; padding: 2px 0 }
   .masthead h1 { font-size: 1rem }
   .request { grid-template-columns: minmax(0, 1fr) auto; gap: 6px; padding: 8px 12px }
   .request h2 { font-size: 1.25rem }

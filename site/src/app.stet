@@ -14,6 +14,7 @@ import ./painting { PortraitDialog }
 import ./play
 import ./sharing { BrowserCopier, Copier }
 import ./stage { Stage }
+import ./studio { StudioDialog }
 
 with Copier = BrowserCopier {}
 
@@ -43,6 +44,7 @@ view Page() {
     match play.overlay {
       :portrait(id, portrait) => <PortraitDialog id={id} portrait={portrait}/>
       :album => <AlbumDialog/>
+      :studio => <StudioDialog/>
       :help => <help.HelpDialog/>
       :trial(_) => <TrialDialog/>
       none => {}
@@ -62,7 +64,12 @@ view Masthead() {
     <h1>"A Crown of Butterflies"</h1>
     // As with the buttons under the picture, a click leaves the focus where it was.
     <nav on.mousedown.prevent={}>
-      <button class="ghost" on.click={play.show(:album)}><Icon name={icons.images}/>"Album"</button>
+      <button class="ghost stacked" on.click={play.show(:album)}>
+        <Icon name={icons.images}/>"Album"
+      </button>
+      <button class="ghost stacked" on.click={play.show(:studio)}>
+        <Icon name={icons.palette}/>"Studio"
+      </button>
       <button
         class="ghost icon"
         aria-label="Sound"

@@ -5,9 +5,7 @@ import ./play
 pub view Controls() {
   // A click doesn't move the focus to these buttons, so Space goes on blinking after an Undo.
   <div class="controls" on.mousedown.prevent={}>
-    <p class="status-line" class.hopeless={play.is_hopeless} role="status">
-      {play.status}
-    </p>
+    <p class="status-line" class.hopeless={play.is_hopeless} role="status">{play.status}</p>
     <div class="tools">
       <button
         class.urged={play.is_hopeless}

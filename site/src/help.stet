@@ -3,7 +3,7 @@ import widgets/dialog
 import widgets/shortcuts
 import ./play
 
-pub type Deed = undo | start_over | hint | hold | next_pair | previous_pair | album | help
+pub type Deed = undo | start_over | hint | hold | next_pair | previous_pair | album | studio | help
 
 pub const commands: List<shortcuts.Command<Deed>> = [
   shortcuts.Command { id: :hold, label: "Hold or free the flock", keys: "f" },
@@ -13,6 +13,7 @@ pub const commands: List<shortcuts.Command<Deed>> = [
   shortcuts.Command { id: :start_over, label: "Start over", keys: "r" },
   shortcuts.Command { id: :hint, label: "Hint", keys: "h" },
   shortcuts.Command { id: :album, label: "Album", keys: "a" },
+  shortcuts.Command { id: :studio, label: "Studio", keys: "s" },
   shortcuts.Command { id: :help, label: "How to play", keys: "?" },
 ]
 
@@ -25,6 +26,7 @@ pub fn run(deed: Deed) {
     :next_pair => play.skip_pairs(1)
     :previous_pair => play.skip_pairs(-1)
     :album => play.show(:album)
+    :studio => play.show(:studio)
     :help => play.show(:help)
   }
 }

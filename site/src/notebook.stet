@@ -15,7 +15,7 @@ pub view RequestCard() {
         if play.commission.id is :numbered(number) { <small>"No. {number} "</small> }
         {play.commission.title}
       </h2>
-      <CopyLink class="ghost share" commission={play.commission} on.mousedown.prevent={}/>
+      <CopyLink class="ghost stacked" commission={play.commission} on.mousedown.prevent={}/>
     </header>
     <p class="advice">{play.commission.advice}</p>
     <div class="sketches">

@@ -34,7 +34,9 @@ pub view Painting(portrait: Portrait, ...svg) {
     <path d="M-1800 -1400H1800V1400H-1800ZM-324 -324V346H324V-324Z" fill={border}/>
     <rect x="-324" y="-324" width="648" height="670" fill="none" stroke="#b8923a" stroke-width="4"/>
     <g text-anchor="middle" font-family="Iowan Old Style, Palatino, Georgia, serif" fill="#2f2a22">
-      <text y="402" font-size={title_size(portrait.title)} font-style="italic">{portrait.title}</text>
+      <text y="402" font-size={title_size(portrait.title)} font-style="italic">
+        {portrait.title}
+      </text>
       <text y="446" font-size="34" fill="#b8860b">{star_row(portrait.stars())}</text>
     </g>
   </svg>

@@ -51,7 +51,7 @@ live kept_route = match @commission.id {
 // A studio crown that's to be played, once the page has made it by blinks.
 pub data Trial { design: Design, title: Text, is_from_link: Bool }
 
-pub type Overlay = portrait(CrownId, Portrait) | album | help | trial(Trial)
+pub type Overlay = portrait(CrownId, Portrait) | album | studio | help | trial(Trial)
 
 pub var overlay: Overlay? = match link.opened() {
   :studio(design, title) => :trial(Trial { design, title, is_from_link: true })

@@ -1,0 +1,40 @@
+// The state of the studio: the riverbank that the player is arranging.
+import ./design { fewest_fliers, most_fliers }
+import ./play
+import ./riverbank { Riverbank }
+import ./species { Perch, Species }
+
+var edited: Riverbank? = none
+pub live bank = @edited else play.commission.request.start
+
+task forget_edits {
+  restart on play.commission.id
+
+  @edited = none
+}
+
+pub fn seat(perch: Perch, species: Species) {
+  var changed = @bank
+  changed.crown[Int(perch)] = species
+  @edited = changed
+}
+
+pub fn set_flier(place: Size, species: Species) {
+  var changed = @bank
+  changed.flock[place] = species
+  @edited = changed
+}
+
+pub live can_add_flier = @bank.flock.size < most_fliers
+pub live can_remove_flier = @bank.flock.size > fewest_fliers
+
+pub fn add_flier() {
+  if @can_add_flier {
+    @edited = Riverbank { ..@bank, flock: @bank.flock + [:white] }
+  }
+}
+
+pub fn remove_flier() {
+  if not @can_remove_flier { return }
+  @edited = Riverbank { ..@bank, flock: @bank.flock[..@bank.flock.size - 1] }
+}
