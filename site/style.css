@@ -260,7 +260,29 @@ p, figure, dl, dd { margin: 0 }
 .species [role="option"] { min-height: 40px }
 .species svg { width: 32px; height: 32px }
 
+.listing { display: flex; flex-direction: column; min-height: 12rem }
+.count { padding: 10px var(--edge) 6px; font: 600 1.05rem/1.3 var(--font-heading) }
+.shelves { container-type: inline-size; padding: 4px var(--edge) var(--edge) }
+.shelf { display: grid; grid-template-columns: repeat(3, minmax(0, 1fr)); gap: 8px; padding-bottom: 8px }
+.offer { gap: 2px; padding: 6px 4px 4px; border: 1px solid #dccda4; border-radius: var(--radius); background: #fffdf4; scroll-margin: 12px }
+.offer small { color: var(--faded-ink); font-weight: 600 }
+
+@container (min-width: 420px) {
+  .shelf { grid-template-columns: repeat(4, minmax(0, 1fr)) }
+}
+
+@container (min-width: 660px) {
+  .shelf { grid-template-columns: repeat(6, minmax(0, 1fr)) }
+}
+
+.game .pick { width: min(24rem, 100vw - 24px); padding: 16px }
+.pick form { display: grid; gap: 10px; margin: 0 }
+.pick form > svg { justify-self: center; width: min(100%, 36dvh) }
+.pick h2 { margin: 0; font-size: 1.4rem; text-align: center; overflow-wrap: anywhere }
+.pick h2 small { color: var(--faded-ink); font-size: 1rem; font-weight: 400; white-space: nowrap }
+
 @media (min-width: 760px) and (min-height: 560px) {
+  .shelves { flex: 1; overflow-y: auto; scrollbar-gutter: stable }
   .game .studio { --edge: 20px }
   .bench { display: grid; grid-template: minmax(0, 1fr) / clamp(300px, 32vw, 380px) minmax(0, 1fr); overflow: hidden }
   .riverbank { overflow-y: auto; border-right: 1px solid var(--paper-shade) }

@@ -2,6 +2,7 @@
 import icons { Icon }
 import widgets/dialog
 import ./layout { perch_pose }
+import ./listing { Listing }
 import ./picker { SpeciesPicker }
 import ./play
 import ./scenery { Scenery }
@@ -26,6 +27,7 @@ pub view StudioDialog() {
         </div>
         <Fliers/>
       </section>
+      <Listing/>
     </div>
   </dialog.Dialog>
 }

@@ -1,5 +1,7 @@
 import test_tabs { BrowserTab, css, role, wait }
-import ./helpers { closest, crown, flock, heading, hurry_through, open_game, tally }
+import ./helpers {
+  blue_moon, closest, crown, flock, heading, hurry_through, letters, open_game, sketch, tally,
+}
 import ./riverbank { Riverbank, spelling }
 import ./species { Species }
 
@@ -72,4 +74,77 @@ test "edits last until another crown is begun" {
   }
 
   expect riverbank(tab) == "WYWYWYW BWGBGB"
+}
+
+fn count(tab: BrowserTab) -> Text { tab.texts(css(".count")).join("") }
+
+// The sketch and the par of each crown on the first shelf.
+fn offers(tab: BrowserTab) -> List<Text> {
+  shelf = ".shelf:nth-child(1 of .shelf)"
+  pars = tab.texts(css("{shelf} .offer"))
+  List.filled_by(
+    pars.size,
+    at => letters(tab, "{shelf} .offer:nth-child({at + 1}) .sketched") + " {pars[at]}",
+  )
+}
+
+const nine: List<Text> = [
+  "GWWWWWO Par 1", "BWWWWWO Par 1", "BWWGWWW Par 1", "WWWGWWW Par 2", "WWWGWWO Par 2",
+  "GWWWWWW Par 2", "BWWWWWW Par 2", "WWWWWWO Par 3", "BWWGWWO Par 3",
+]
+
+test "the list has a sketch and a par for each crown, or says that there are none" {
+  tab = open_studio("/?crown=6")
+  expect count(tab) == "31 crowns" and offers(tab)[0] == "GYWYWYW Par 1"
+  arrange(tab, "WWWWWWW", "BOG")
+  wait(100ms)
+  expect count(tab) == "9 crowns" and offers(tab) == nine
+  arrange(tab, "WWWWWWW", "WWW")
+  wait(100ms)
+  expect count(tab).starts_with("No crown can be made") and offers(tab).is_empty()
+}
+
+test "while it's working the studio says so, takes edits, and offers nothing from before" {
+  set_time_limit(120s)
+  tab = open_studio("/?crown=6")
+  arrange(tab, "WWPYPYB", "BOOGOPG")
+  expect count(tab) == "Working out the crowns…" and offers(tab).is_empty()
+  if each(false, true) {
+    wait(100ms)
+    expect count(tab) == "652 crowns"
+  }
+
+  arrange(tab, "WWWWWWW", "BOG")
+  expect riverbank(tab) == "WWWWWWW BOG" and offers(tab).is_empty()
+  for pause in [100ms, 10s] {
+    wait(pause)
+    expect count(tab) == "9 crowns" and offers(tab) == nine
+  }
+}
+
+test "a picked crown can be given a title, and then copied or played" {
+  (typed, title, query) = each(
+    ("", "Studio Crown", ""),
+    (
+      "  <i>Two & Two</i> make four, always",
+      "<i>Two & Two</i> make fo",
+      "&title=%3Ci%3ETwo%20%26%20Two%3C%2Fi%3E%20make%20fo",
+    ),
+  )
+
+  address = "/?from=WWWWWWW&flock=BOG&to=WWWGWWO" + query
+  tab = open_studio("/?crown=6")
+  arrange(tab, "WWWWWWW", "BOG")
+  wait(100ms)
+  tab.click("Par 2: white, white, white, green, white, white, orange")
+  tab.type(css(".pick input"), typed)
+  tab.click(css(".pick button", text: "Copy link"))
+  wait(100ms)
+  expect tab.copied() == "https://page.test{address}" and heading(tab) == "No. 6 Emerald Wings"
+  tab.click("Play")
+  expect heading(tab) == title and tab.address() == address and tab.count(css("dialog")) == 0
+  expect (crown(tab), flock(tab), sketch(tab, "wanted").1) == ("WWWWWWW", "BOG", "WWWGWWO")
+  expect tally(tab) == ["5 of 7", "0", "2"]
+  tab.click("Studio")
+  expect riverbank(tab) == "WWWWWWW BOG"
 }

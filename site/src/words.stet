@@ -69,3 +69,8 @@ pub fn unlisted(design: Design) -> Str {
     "That link asks for a crown that can't be made from its riverbank."
   }
 }
+
+pub fn listed(count: Size) -> Text {
+  if count == 0 { return "No crown can be made from this riverbank. Try other butterflies." }
+  count.with_noun("crown", "crowns")
+}

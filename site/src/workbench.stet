@@ -1,6 +1,9 @@
-// The state of the studio: the riverbank that the player is arranging.
+// The state of the studio: its riverbank, and the crowns that can be made from it.
+import ./background
+import ./catalog { catalog }
 import ./design { fewest_fliers, most_fliers }
 import ./play
+import ./request { Request }
 import ./riverbank { Riverbank }
 import ./species { Perch, Species }
 
@@ -11,6 +14,22 @@ task forget_edits {
   restart on play.commission.id
 
   @edited = none
+}
+
+// The latest riverbank that has been listed, and its crowns.
+var listed: (Riverbank, List<Request>)? = none
+
+// This is none while they're being worked out.
+pub live crowns: List<Request>? =
+  if @listed is some((start, requests)) and start == @bank { requests } else { none }
+
+task list_crowns {
+  run while play.overlay is :studio and @crowns is none
+  restart on @bank
+
+  start = @bank
+  requests = await background.run(() => catalog(start))
+  @listed = (start, requests)
 }
 
 pub fn seat(perch: Perch, species: Species) {
