@@ -252,8 +252,8 @@ p, figure, dl, dd { margin: 0 }
 .fliers .choices button { flex: 1; min-height: 40px; padding-inline: 6px }
 
 .pickers { display: grid; grid-template-columns: repeat(7, minmax(0, 1fr)); gap: 3px; max-width: 380px; text-align: center }
-.pickers > div > small { display: block; margin-top: 2px; color: var(--faded-ink); font-size: .7rem; line-height: 1.1 }
-.picker { position: relative; display: grid; place-items: center; width: 100%; min-width: 0; height: auto; min-height: 0; aspect-ratio: 1; padding: 1px; border: 1px solid #c9b98f; background: #fffdf4; box-shadow: none }
+.pickers > div > small { display: block; width: min-content; margin: 2px auto 0; color: var(--faded-ink); font-size: .7rem; line-height: 1.1 }
+.picker { position: relative; display: grid; grid-template-columns: 100%; place-items: center; width: 100%; min-width: 0; height: auto; min-height: 0; aspect-ratio: 1; padding: 1px; border: 1px solid #c9b98f; background: #fffdf4; box-shadow: none }
 .picker:hover { border-color: var(--ink) }
 .picker::after { display: none }
 .picker svg { width: 100%; height: auto }
@@ -261,7 +261,15 @@ p, figure, dl, dd { margin: 0 }
 .species svg { width: 32px; height: 32px }
 
 .listing { display: flex; flex-direction: column; min-height: 12rem }
-.count { padding: 10px var(--edge) 6px; font: 600 1.05rem/1.3 var(--font-heading) }
+.filters { display: flex; flex-wrap: wrap; align-items: start; justify-content: space-between; gap: 8px 20px; padding: var(--edge) var(--edge) 0 }
+.filters h3 { width: 100% }
+.filters .row { min-height: 42px }
+.filters select { width: 7rem; height: 42px; background-color: #fffdf4 }
+.filters .pickers { flex: 1 1 270px; max-width: 330px }
+.filters .picker small { color: var(--faded-ink) }
+.summary { display: flex; align-items: center; justify-content: space-between; gap: 12px; margin: 8px var(--edge) 0; padding: 4px 0; border-top: 1px solid var(--paper-shade) }
+.summary button { flex: none; min-height: 36px }
+.count { font: 600 1.05rem/1.3 var(--font-heading) }
 .shelves { container-type: inline-size; padding: 4px var(--edge) var(--edge) }
 .shelf { display: grid; grid-template-columns: repeat(3, minmax(0, 1fr)); gap: 8px; padding-bottom: 8px }
 .offer { gap: 2px; padding: 6px 4px 4px; border: 1px solid #dccda4; border-radius: var(--radius); background: #fffdf4; scroll-margin: 12px }

@@ -60,3 +60,13 @@ test "the list is what a plain walk through every riverbank finds" (
   start = Riverbank { crown, flock: fliers[..each(3, 4)] }
   expect lines(catalog(start)) == plain_lines(start)
 }
+
+test "the list can be narrowed by par, symmetry and perches, all together" {
+  listed = catalog(Riverbank.spelled("OWPWPWO", "BBPGGOP"))
+  expect listed.count(it => Filter {}.allows(it)) == 374
+  expect listed.count(it => Filter { is_symmetrical: true }.allows(it)) == 13
+  expect lines(listed.filter(it => Filter { par: 9 }.allows(it))) == ["BPOPOPO 9"]
+  var filter = Filter { par: 8, is_symmetrical: true }
+  filter.sitters[3] = :morpho
+  expect lines(listed.filter(it => filter.allows(it))) == ["WGOBOGW 8", "PPOBOPP 8"]
+}

@@ -1,13 +1,17 @@
 // The studio's list of crowns, and the dialog for the one that's picked.
 import icons { Icon }
 import widgets/dialog
+import widgets/menus
+import ./catalog { Filter }
 import ./commissions { Commission }
 import ./controls { ignore_held_press }
 import ./design { tidy_title, usual_title }
 import ./notebook { CrownedHead }
+import ./picker { SpeciesPicker }
 import ./play
 import ./request { Request }
 import ./sharing { CopyLink }
+import ./species { Perch }
 import ./words
 import ./workbench
 
@@ -17,17 +21,25 @@ const shelf_size = 12
 
 pub view Listing() {
   var picked: Request? = none
-  live shown = workbench.crowns else []
+  var filter = Filter {}
+  live shown = (workbench.crowns else []).filter(request => @filter.allows(request))
 
   <section class="listing" aria-label="Crowns to make">
-    <p class="count working" role="status">
-      if workbench.crowns is some(crowns) {
-        {words.listed(crowns.size)}
-      } else {
-        <span class="spinner"></span>"Working out the crowns…"
-      }
-    </p>
-    <div class="shelves">
+    <Filters filter={edit @filter}/>
+    <div class="summary">
+      <p class="count working" role="status">
+        if workbench.crowns is some(crowns) {
+          {words.listed(@shown.size, crowns.size)}
+        } else {
+          <span class="spinner"></span>"Working out the crowns…"
+        }
+      </p>
+      <button class="link" aria-disabled={@filter == Filter {}} on.click={@filter = Filter {}}>
+        "Show all"
+      </button>
+    </div>
+    // The key brings a narrowed list back to its top.
+    <div class="shelves" key={@filter}>
       for at, shelf in @shown.chunks(shelf_size).list() key at row_height 300 {
         <div class="shelf">
           for request in shelf key request.wanted {
@@ -38,6 +50,39 @@ pub view Listing() {
     </div>
     if @picked is some(request) { <PickDialog request={request} on.close={@picked = none}/> }
   </section>
+}
+
+view Filters(edit filter: Filter) {
+  // A par that has been chosen is still offered, though the riverbank may have none like it now.
+  live longest = max(workbench.crowns?.last()?.par() else 0, @filter.par else 0)
+
+  <div class="filters" role="group" aria-label="Narrow the list">
+    <h3>"The crowns " <small>"Narrow them by par, symmetry or perch."</small></h3>
+    <div class="row">
+      <select aria-label="Par" value={edit @filter.par}>
+        <option value="">"Any par"</option>
+        for par in 1..=@longest { <option value="{par}">"Par {par}"</option> }
+      </select>
+      <label><input type="checkbox" checked={edit @filter.is_symmetrical}/>"Symmetrical"</label>
+    </div>
+    <div class="pickers">
+      for perch in Perch.all {
+        chosen = @filter.sitters[Int(perch)]
+        <div>
+          <SpeciesPicker
+            name="Wanted on the {perch.title}"
+            chosen={chosen}
+            on.pick={@filter.sitters[Int(perch)] = value}
+          >
+            <menus.Option selected={chosen is none} on.click={@filter.sitters[Int(perch)] = none}>
+              "Any"
+            </menus.Option>
+          </SpeciesPicker>
+          <small aria-hidden="true">{perch.title}</small>
+        </div>
+      }
+    </div>
+  </div>
 }
 
 view Offer(request: Request, ...button) {

@@ -3,7 +3,8 @@ import widgets/menus
 import ./butterfly { Butterfly }
 import ./species { Species }
 
-pub view SpeciesPicker(name: Str, chosen: Species, angle: F64 = 0.0, on.pick: Species) {
+// The children are any options that go before the six.
+pub view SpeciesPicker(name: Str, chosen: Species?, angle: F64 = 0.0, on.pick: Species, children: view()) {
   <menus.Select
     class="picker"
     aria-label={name}
@@ -11,9 +12,14 @@ pub view SpeciesPicker(name: Str, chosen: Species, angle: F64 = 0.0, on.pick: Sp
     popup_class="species"
   >
     view label() {
-      <Specimen species={chosen} angle={angle}/>
-      <span class="sr-only">{chosen.title}</span>
+      if chosen is some(species) {
+        <Specimen species={species} angle={angle}/>
+        <span class="sr-only">{species.title}</span>
+      } else {
+        <small>"Any"</small>
+      }
     }
+    children()
     for species in Species.all {
       <menus.Option selected={species == chosen} on.click={on.pick(species)}>
         <Specimen species={species}/>{species.title}

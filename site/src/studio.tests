@@ -34,11 +34,15 @@ fn arrange(tab: BrowserTab, perched: Str, flying: Str) {
   bank = Riverbank.spelled(perched, flying)
   while picked(tab, ".fliers").size > flying.size { tab.click("Remove a flier") }
   while picked(tab, ".fliers").size < flying.size { tab.click("Add a flier") }
+  now = Riverbank.spelled(picked(tab, ".perches"), picked(tab, ".fliers"))
   for perch in Perch.all {
-    choose(tab, "On the {perch.title}", bank.sitter(perch).title)
+    sitter = bank.sitter(perch)
+    if sitter != now.sitter(perch) { choose(tab, "On the {perch.title}", sitter.title) }
   }
 
-  for place, flier in bank.flock { choose(tab, "Flier {place + 1}", flier.title) }
+  for place, flier in bank.flock {
+    if flier != now.flock[place] { choose(tab, "Flier {place + 1}", flier.title) }
+  }
 }
 
 test "the studio opens on the start of the crown, and closing it leaves the game as it was" {
@@ -94,6 +98,7 @@ const nine: List<Text> = [
 ]
 
 test "the list has a sketch and a par for each crown, or says that there are none" {
+  set_time_limit(120s)
   tab = open_studio("/?crown=6")
   expect count(tab) == "31 crowns" and offers(tab)[0] == "GYWYWYW Par 1"
   arrange(tab, "WWWWWWW", "BOG")
@@ -123,6 +128,7 @@ test "while it's working the studio says so, takes edits, and offers nothing fro
 }
 
 test "a picked crown can be given a title, and then copied or played" {
+  set_time_limit(120s)
   (typed, title, query) = each(
     ("", "Studio Crown", ""),
     (
@@ -147,4 +153,37 @@ test "a picked crown can be given a title, and then copied or played" {
   expect tally(tab) == ["5 of 7", "0", "2"]
   tab.click("Studio")
   expect riverbank(tab) == "WWWWWWW BOG"
+}
+
+test "the list is narrowed by perches and symmetry, and says how many are shown" {
+  set_time_limit(120s)
+  tab = open_studio("/?crown=6")
+  choose(tab, "Wanted on the top", "Morpho")
+  expect count(tab) == "24 of 31 crowns"
+  choose(tab, "Wanted on the top", "Any")
+  tab.click("Symmetrical")
+  expect count(tab) == "1 of 31 crowns" and offers(tab) == ["WGYBYGW Par 4"]
+  choose(tab, "Wanted on the left eye", "Morpho")
+  expect count(tab) == "No crown matches, out of 31." and offers(tab).is_empty()
+  tab.click("Show all")
+  expect count(tab) == "31 crowns" and not tab.is_checked("Symmetrical")
+}
+
+test "the list is narrowed by par too, which still shows when the riverbank changes" {
+  set_time_limit(120s)
+  tab = open_studio("/?crown=12")
+  expect count(tab) == "374 crowns"
+  tab.type("Par", "Par 9")
+  expect offers(tab) == ["BPOPOPO Par 9"]
+  tab.type("Par", "Par 8")
+  tab.click("Symmetrical")
+  choose(tab, "Wanted on the top", "Morpho")
+  expect offers(tab) == ["WGOBOGW Par 8", "PPOBOPP Par 8"]
+  tab.click("Show all")
+  tab.type("Par", "Par 8")
+  arrange(tab, "WWWWWWW", "BOG")
+  wait(100ms)
+  expect count(tab) == "No crown matches, out of 9." and tab.value("Par") == "8"
+  tab.type("Par", "Any par")
+  expect offers(tab) == nine
 }

@@ -70,7 +70,9 @@ pub fn unlisted(design: Design) -> Str {
   }
 }
 
-pub fn listed(count: Size) -> Text {
-  if count == 0 { return "No crown can be made from this riverbank. Try other butterflies." }
-  count.with_noun("crown", "crowns")
+pub fn listed(shown: Size, total: Size) -> Text {
+  if total == 0 { return "No crown can be made from this riverbank. Try other butterflies." }
+  crowns = total.with_noun("crown", "crowns")
+  if shown == total { return crowns }
+  if shown == 0 { "No crown matches, out of {total}." } else { "{shown} of {crowns}" }
 }
