@@ -240,16 +240,15 @@ p, figure, dl, dd { margin: 0 }
 .studio h3 small { color: var(--faded-ink); font: .8rem var(--font-sans) }
 .bench { flex: 1; min-height: 0; margin: 0; overflow-y: auto }
 
-.riverbank { display: grid; grid-template-columns: repeat(auto-fit, minmax(250px, 1fr)); align-content: start; align-items: center; gap: 12px 20px; padding: var(--edge) }
-.perches { position: relative; max-width: 340px; margin: 8px auto 0 }
+.riverbank { display: grid; grid-template-columns: repeat(auto-fit, minmax(235px, 1fr)); align-content: start; align-items: center; gap: 12px 20px; padding: var(--edge) }
+.perches { position: relative; max-width: min(340px, 116dvh - 160px); margin: 8px auto 0 }
 .perches > svg { display: block; border-radius: var(--radius) }
 .perches > div { position: absolute; width: 20%; translate: -50% -50% }
 .perches .picker { border-radius: 50%; background: #fffdf4cc }
 
 .fliers { display: grid; gap: 8px }
 .fliers .pickers > :nth-child(-n + 2) .picker { border-color: #d9b23c; background: #ffeea0 }
-.fliers .choices { flex-wrap: nowrap }
-.fliers .choices button { flex: 1; min-height: 40px; padding-inline: 6px }
+.fliers .choices button { flex: 1; min-height: 40px; padding-inline: 6px; font-size: .9rem }
 
 .pickers { display: grid; grid-template-columns: repeat(7, minmax(0, 1fr)); gap: 3px; max-width: 380px; text-align: center }
 .pickers > div > small { display: block; width: min-content; margin: 2px auto 0; color: var(--faded-ink); font-size: .7rem; line-height: 1.1 }
@@ -285,7 +284,7 @@ p, figure, dl, dd { margin: 0 }
 
 .game .pick { width: min(24rem, 100vw - 24px); padding: 16px }
 .pick form { display: grid; gap: 10px; margin: 0 }
-.pick form > svg { justify-self: center; width: min(100%, 36dvh) }
+.pick form > svg { justify-self: center; width: min(100%, 36dvh, 100dvh - 235px) }
 .pick h2 { margin: 0; font-size: 1.4rem; text-align: center; overflow-wrap: anywhere }
 .pick h2 small { color: var(--faded-ink); font-size: 1rem; font-weight: 400; white-space: nowrap }
 
@@ -339,6 +338,7 @@ p, figure, dl, dd { margin: 0 }
   .masthead h1 { font-size: .75rem }
   .request { gap: 6px; padding: 8px 12px 0 }
   .request h2 { font-size: 1.1rem }
+  .request .stacked span { font-size: 0 }
   .advice { font-size: .78rem }
   .tally { padding: 0 }
   .tally div { gap: 3px }
@@ -368,6 +368,7 @@ p, figure, dl, dd { margin: 0 }
   .status-line { padding-inline: 8px; font-size: .82rem }
   .blink { justify-self: center; max-width: 14rem; font-size: clamp(.9rem, 4.6vw, 1.1rem) }
   .guide { margin: 0; padding-inline: 12px }
+  .toasts { --toasts-inset: 40svh 1rem auto auto }
   .guide ol { grid-template-columns: repeat(auto-fill, minmax(145px, 1fr)) }
 }
 

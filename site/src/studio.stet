@@ -33,14 +33,14 @@ pub view StudioDialog() {
 }
 
 // The part of the picture that the perches are shown in.
-const left = -250.0
-const top = -250.0
-const width = 500.0
-const height = 430.0
+const frame_left = -250.0
+const frame_top = -250.0
+const frame_width = 500.0
+const frame_height = 430.0
 
 view Perches() {
   <div class="perches" role="group" aria-label="The starting crown">
-    <svg viewBox="{left} {top} {width} {height}" aria-hidden="true">
+    <svg viewBox="{frame_left} {frame_top} {frame_width} {frame_height}" aria-hidden="true">
       <Scenery light={:morning}/>
       <turtle.Body/>
       <turtle.Head/>
@@ -48,8 +48,8 @@ view Perches() {
     for perch in Perch.all {
       pose = perch_pose(perch)
       <div
-        style.left="{(pose.x - left) / width * 100.0}%"
-        style.top="{(pose.y - top) / height * 100.0}%"
+        style.left="{(pose.x - frame_left) / frame_width * 100.0}%"
+        style.top="{(pose.y - frame_top) / frame_height * 100.0}%"
       >
         <SpeciesPicker
           name="On the {perch.title}"

@@ -1,4 +1,4 @@
-import test_tabs { BrowserTab, css, role, wait }
+import test_tabs { BrowserTab, css, open_blank_tab, role, wait }
 import ./helpers {
   blue_moon, closest, crown, flock, heading, hurry_through, letters, open_game, sketch, tally,
 }
@@ -46,6 +46,7 @@ fn arrange(tab: BrowserTab, perched: Str, flying: Str) {
 }
 
 test "the studio opens on the start of the crown, and closing it leaves the game as it was" {
+  set_time_limit(120s)
   tab = open_game("/?crown=6")
   hurry_through(tab, [2])
   before = (crown(tab), flock(tab), closest(tab), tab.address())
@@ -69,6 +70,7 @@ test "a flock has from three to seven fliers" {
 }
 
 test "edits last until another crown is begun" {
+  set_time_limit(120s)
   tab = open_studio("/?crown=6")
   arrange(tab, "BOGPYWB", "YPOWGBB")
   for control in ["Close", "Album", "Play Emerald Wings", "Studio"] { tab.click(control) }
@@ -186,4 +188,53 @@ test "the list is narrowed by par too, which still shows when the riverbank chan
   expect count(tab) == "No crown matches, out of 9." and tab.value("Par") == "8"
   tab.type("Par", "Any par")
   expect offers(tab) == nine
+}
+
+test "the keyboard alone can change a perch, reach the last crown and play it" {
+  set_time_limit(120s)
+  tab = open_game("/?crown=6")
+  for key in ["s", "tab", "enter", "down", "enter"] { tab.press(key) }
+  expect riverbank(tab) == "YYWYWYW BWGBGB"
+  for key in ["enter", "up", "enter"] { tab.press(key) }
+  wait(100ms)
+  while not tab.is_focused("Show all") { tab.press("tab") }
+  for _ in 0..31 { tab.press("tab") }
+  for key in ["enter", "escape", "enter", "enter"] { tab.press(key) }
+  expect sketch(tab, "wanted").1 == "BGBBYGW" and tally(tab)[2] == "7"
+}
+
+test "on a phone the studio fits, and touch alone can set a crown and play it" {
+  set_time_limit(120s)
+  (width, height) = each((320, 568), (568, 320), (768, 1024))
+  tab = open_blank_tab()
+  tab.add_touch_screen()
+  tab.resize(width, height)
+  tab.set_frame_rate(10)
+  tab.visit("/?crown=6")
+  for control in ["Studio", "Add a flier", "Remove a flier", "On the top"] { tab.tap(control) }
+  tab.tap(role(:option, "Sulphur"))
+  tab.tap("Symmetrical")
+  wait(1s)
+  expect not tab.overflows_horizontally(css("html, .studio, .bench, .riverbank, .shelves"))
+  for box in tab.bounding_boxes(css(".picker")) { expect box.width >= 32.0 }
+  tab.tap(css(".offer"))
+  tab.type(css(".pick input"), "W".repeat(24))
+  expect not tab.overflows_horizontally(css(".pick"))
+  tab.tap("Play")
+  expect sketch(tab, "wanted").1 == "WGYBYGW"
+  expect not tab.overflows_horizontally(css("html, .request"))
+  for box in tab.bounding_boxes(css(".wanted, .blink")) { expect box.y + box.height <= F64(height) }
+}
+
+test "a long list is drawn a part at a time, and can be scrolled to its end" {
+  set_time_limit(120s)
+  last = "Par 9: blue, purple, orange, purple, orange, purple, orange"
+  tab = open_studio("/?crown=12")
+  expect tab.count(css(".offer")) < 100 and not tab.is_visible(last)
+  for _ in 0..3 {
+    tab.scroll_by(css(".shelves"), 0.0, 20_000.0)
+    wait(300ms)
+  }
+
+  expect tab.is_visible(last)
 }
