@@ -226,6 +226,8 @@ p, figure, dl, dd { margin: 0 }
 .help h2 { font-size: 1.6rem; outline: none }
 .help ol { display: grid; gap: 8px; margin: 14px 0; padding-left: 1.4em }
 .help li { margin: 0 }
+.help h3 { margin: 0; font-size: 1.2rem }
+.help h3 + p { margin: 4px 0 14px }
 .help .shortcuts { display: block; columns: 2; column-gap: 28px }
 .help .shortcuts > * { break-inside: avoid }
 .help .choices { margin-top: 16px }

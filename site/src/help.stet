@@ -55,6 +55,10 @@ pub view HelpDialog() {
         " A tag shows the color that a perch still needs, and that color's initial. Finish in par for three stars."
       </li>
     </ol>
+    <h3>"The studio"</h3>
+    <p>
+      "Open the Studio to set a crown of your own. Press any butterfly to change its species, and add or remove fliers. The studio lists every crown that blinks can make from there, easiest first, and you can narrow the list by par, symmetry or perch. Pick one, give it a title if you like, and play it or copy its link for a friend. The album keeps those that you've begun."
+    </p>
     <div class="wide-only"><shortcuts.Sheet commands={commands}/></div>
     <div class="choices">
       <button class="primary" on.click={play.show(none)}>"Back to the river"</button>

@@ -89,3 +89,9 @@ test "the flock begins held for someone who has asked for less motion" {
   wait(2s)
   expect closest(tab) == "YW" and tab.attribute("Hold", "aria-pressed") == "true"
 }
+
+test "the help explains the studio" {
+  tab = open_game()
+  tab.press("?")
+  expect tab.is_visible("The studio") and tab.has_text(css(".help"), "copy its link for a friend")
+}
