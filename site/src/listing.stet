@@ -15,8 +15,8 @@ import ./species { Perch }
 import ./words
 import ./workbench
 
-// Hundreds of sketches would freeze the page, so only the shelves near the screen are drawn. A shelf
-// fills its rows, whether it has three, four or six columns.
+// Hundreds of sketches would freeze the page, so only the shelves near the screen are drawn. A
+// shelf fills its rows, whether it has three, four or six columns.
 const shelf_size = 12
 
 pub view Listing() {
@@ -48,7 +48,9 @@ pub view Listing() {
         </div>
       }
     </div>
-    if @picked is some(request) { <PickDialog request={request} on.close={@picked = none}/> }
+    if @picked is some(request) {
+      <PickDialog request={request} on.close={@picked = none}/>
+    }
   </section>
 }
 

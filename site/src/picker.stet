@@ -4,13 +4,14 @@ import ./butterfly { Butterfly }
 import ./species { Species }
 
 // The children are any options that go before the six.
-pub view SpeciesPicker(name: Str, chosen: Species?, angle: F64 = 0.0, on.pick: Species, children: view()) {
-  <menus.Select
-    class="picker"
-    aria-label={name}
-    popup_label={name}
-    popup_class="species"
-  >
+pub view SpeciesPicker(
+  name: Str,
+  chosen: Species?,
+  angle: F64 = 0.0,
+  on.pick: Species,
+  children: view(),
+) {
+  <menus.Select class="picker" aria-label={name} popup_label={name} popup_class="species">
     view label() {
       if chosen is some(species) {
         <Specimen species={species} angle={angle}/>

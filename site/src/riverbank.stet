@@ -227,8 +227,16 @@ pub fn read_crown(letters: Str) -> Crown? {
 }
 
 pub fn read_butterflies(letters: Str) -> List<Species>? {
+  claim if result is some(butterflies) { is_spelled(butterflies, letters) }
+  claim (result is not none) == every letter in letters.bytes {
+    any kind: Species { kind.letter == letter }
+  }
+
   var butterflies = List<Species>()
-  for letter in letters.bytes {
+  for at, letter in letters.bytes {
+    invariant butterflies.size == at
+      and every done, kind in butterflies { kind.letter == letters[done] }
+
     butterflies.push(try Species.all.first_where(kind => kind.letter == letter))
   }
 

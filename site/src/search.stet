@@ -5,6 +5,7 @@ import ./scramble { perch_count }
 import ./species { Species }
 
 part proofs/search
+part proofs/survey
 
 // A riverbank that the search has reached, and the way there.
 data Lead { bank: Riverbank, route: List<Size> }
@@ -77,23 +78,56 @@ pub fn shortest_routes(start: Riverbank) -> Map<Crown, List<Size>> {
         result.get(crown) is some(route) and route.size <= other.size
       }
     }
+  } by {
+    is_charted(start, result, crown, other)
+  }
+
+  survey(start)
+}
+
+// This is the same search, made for every crown at once, so it can skip nothing as spoiled.
+fn survey(start: Riverbank) -> Map<Crown, List<Size>> {
+  claim are_shortest(start, result)
+  claim every crown: Crown {
+    every blinks: Size {
+      if is_fewest(start, crown, blinks) { result.has(crown) }
+    }
   }
 
   var routes = Map<Crown, List<Size>>()
   routes[start.crown] = []
   var seen = Set.of([fingerprint(start)])
   var leads: List<Lead> = [Lead { bank: start, route: [] }]
+  spec var depth = 0
+  proof all_begin_on_course(start, routes, leads, seen)
   while not leads.is_empty() {
+    invariant are_shortest(start, routes) and are_recorded(start, routes, leads, depth)
+    invariant are_on_course(start, routes, leads, seen, depth)
+
+    spec seen_before = seen
+    spec routes_before = routes
+    proof the_rest_are_further(start, routes, leads, seen, depth)
     var further = List<Lead>()
-    for lead in leads {
+    for at, lead in leads {
+      invariant are_shortest(start, routes) and are_recorded(start, routes, further, depth + 1)
+      invariant keeps_new(further, seen, seen_before) and keeps_crowns(routes, routes_before)
+      invariant are_followed(leads[..at], seen)
+
       for leader in 0..lead.bank.flock.size {
+        invariant are_shortest(start, routes) and are_recorded(start, routes, further, depth + 1)
+        invariant keeps_new(further, seen, seen_before) and keeps_crowns(routes, routes_before)
+        invariant are_followed(leads[..at], seen)
+        invariant is_followed(lead.bank, leader, seen)
+
         bank = lead.bank.blink(leader).after
         if not routes.has(bank.crown) { routes[bank.crown] = lead.route + [leader] }
         if seen.add(fingerprint(bank)) { further.push(Lead { bank, route: lead.route + [leader] }) }
       }
     }
 
+    proof all_stay_on_course(start, routes_before, leads, seen_before, routes, further, seen, depth)
     leads = further
+    spec depth += 1
   }
 
   routes

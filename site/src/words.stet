@@ -71,7 +71,10 @@ pub fn unlisted(design: Design) -> Str {
 }
 
 pub fn listed(shown: Size, total: Size) -> Text {
-  if total == 0 { return "No crown can be made from this riverbank. Try other butterflies." }
+  if total == 0 {
+    return "No crown can be made from this riverbank. Try other butterflies."
+  }
+
   crowns = total.with_noun("crown", "crowns")
   if shown == total { return crowns }
   if shown == 0 { "No crown matches, out of {total}." } else { "{shown} of {crowns}" }

@@ -20,8 +20,11 @@ task forget_edits {
 var listed: (Riverbank, List<Request>)? = none
 
 // This is none while they're being worked out.
-pub live crowns: List<Request>? =
-  if @listed is some((start, requests)) and start == @bank { requests } else { none }
+pub live crowns: List<Request>? = if @listed is some((start, requests)) and start == @bank {
+  requests
+} else {
+  none
+}
 
 task list_crowns {
   run while play.overlay is :studio and @crowns is none
