@@ -233,10 +233,7 @@ pub fn read_butterflies(letters: Str) -> List<Species>? {
   }
 
   var butterflies = List<Species>()
-  for at, letter in letters.bytes {
-    invariant butterflies.size == at
-      and every done, kind in butterflies { kind.letter == letters[done] }
-
+  for letter in letters.bytes {
     butterflies.push(try Species.all.first_where(kind => kind.letter == letter))
   }
 

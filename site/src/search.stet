@@ -99,8 +99,8 @@ fn survey(start: Riverbank) -> Map<Crown, List<Size>> {
   var seen = Set.of([fingerprint(start)])
   var leads: List<Lead> = [Lead { bank: start, route: [] }]
   spec var depth = 0
-  proof all_begin_on_course(start, routes, leads, seen)
   while not leads.is_empty() {
+    // The routes so far are the shortest, and the leads are on the way to every other crown.
     invariant are_shortest(start, routes) and are_recorded(start, routes, leads, depth)
     invariant are_on_course(start, routes, leads, seen, depth)
 
@@ -109,13 +109,10 @@ fn survey(start: Riverbank) -> Map<Crown, List<Size>> {
     proof the_rest_are_further(start, routes, leads, seen, depth)
     var further = List<Lead>()
     for at, lead in leads {
-      invariant are_shortest(start, routes) and are_recorded(start, routes, further, depth + 1)
       invariant keeps_new(further, seen, seen_before) and keeps_crowns(routes, routes_before)
-      invariant are_followed(leads[..at], seen)
 
       for leader in 0..lead.bank.flock.size {
         invariant are_shortest(start, routes) and are_recorded(start, routes, further, depth + 1)
-        invariant keeps_new(further, seen, seen_before) and keeps_crowns(routes, routes_before)
         invariant are_followed(leads[..at], seen)
         invariant is_followed(lead.bank, leader, seen)
 

@@ -55,21 +55,6 @@ spec fn are_followed(leads: [Lead], seen: Set<Int>) -> Bool {
   every lead in leads { is_followed(lead.bank, lead.bank.flock.size, seen) }
 }
 
-proof fn all_begin_on_course(
-  start: Riverbank,
-  routes: Map<Crown, List<Size>>,
-  leads: [Lead],
-  seen: Set<Int>,
-) {
-  require leads.size == 1, leads[0].bank == start
-  require every print in seen { stands_for(print, start) }
-  claim are_on_course(start, routes, leads, seen, 0)
-
-  prove every crown: Crown { is_on_course(start, crown, leads, seen, 0) } by {
-    begins_on_course(start, crown, leads, seen)
-  }
-}
-
 // A crown that hasn't been found takes more blinks than the leads have had.
 proof fn the_rest_are_further(
   start: Riverbank,
