@@ -82,6 +82,14 @@ These are proved, for every crown and every flock:
   loses a portrait or a better score, and leaves every other crown's alone.
 - A half-made crown that's put aside comes back with the same blinks, and putting it aside leaves
   every other crown's alone.
+- **The studio lists just the other crowns that can be made from its riverbank,** each once and in
+  the order given above, and each par is the fewest blinks. A filter lets through just the crowns
+  that meet all its parts.
+- **A link's crown is accepted just when the studio would list it.** The request is then for that
+  very riverbank and crown, has been made by blinks, and has the fewest as its par. `from`, `flock`
+  and `to` are read just when they spell two crowns and a flock of three to seven.
+- A studio crown is filed under its own riverbank and crown. Saving its portrait or its blinks
+  changes no other's, and a portrait, with its title, is replaced only by a better score.
 - Joining an earlier version's album to today's loses no portrait or better score, and makes none up.
 
 Where those proofs stop:
@@ -108,8 +116,17 @@ These are only tested:
   crash, and in a second tab.
 - That the request, the turtle and the buttons are all in view, at about a hundred sizes of window
   from 320 by 568, or 560 by 320. A smaller one may have to be scrolled.
+- That the page saves each crown in its own place, so that a studio crown and a numbered one never
+  touch each other's portrait or blinks, and that what earlier versions saved still opens.
+- Finding a link's parts in the address, writing links, and tidying titles.
+- That the studio never shows an earlier riverbank's list, nor a studio crown an earlier position's
+  hint or warning, and that the studio can be used by keyboard or by touch, on a phone too.
 - That the two glowing fliers are the closest to the turtle's nose, and are the two that come in.
 - All that the page draws and says, the animation, the buttons and the keys.
+
+That a studio crown never freezes the page was measured by hand. Its searches run in a worker. The
+largest riverbank that could be found, PWWYYYO with the flock GGBBOPO, lists its 929 crowns in about
+a second, and the page's longest pause was under 0.1 s.
 
 The sound is tested only for not breaking the game. Nothing checks how it sounds.
 
@@ -126,6 +143,18 @@ The sound is tested only for not breaking the game. Nothing checks how it sounds
   text that can't be read counts as empty.
 - The flock begins held for anyone whose device asks for less motion.
 - A link can name crowns up to 1,000,000,000. After that one comes the first that has no portrait.
+- A new flier is a White at the end of the flock, and Remove a flier takes the last. The studio's
+  filters last until it's closed. Beginning the same crown again keeps its edits.
+- A title's characters are counted as a reader sees them, so an emoji is one. Control codes become
+  spaces. A long title is written smaller on its portrait.
+- The portrait that's shown on winning is of that attempt, with its own score and title, and the album
+  has the best. A half-made studio crown has the title that it was last played under. If it has a
+  portrait too, the album shows that, and Play again takes up the blinks.
+- No crown is shown while a link is being tested. A bad link stays in the address, so that it can be
+  mended, and its notice stays until it's dismissed.
+- A studio crown's hint or warning comes when its search is over, which can take a moment. If the
+  worker can't be loaded, as when the connection has gone, the page searches by itself, and pauses.
+- The higher a studio crown's par, the later in the day it's set.
 
 ## The code
 
@@ -133,15 +162,18 @@ It's all in site/src.
 
 | For | Files |
 |-|-|
-| The rules, with no vars or views | species, scramble, riverbank, request, game, album, unfinished |
-| Making and solving crowns | commissions, wild, search, outlook |
-| Why the search misses nothing | proofs/search |
+| The rules, with no vars or views | species, scramble, riverbank, request, game, album, unfinished, design, studio_album |
+| Making and solving crowns | commissions, wild, search, outlook, catalog |
+| Why the search misses nothing | proofs/search, proofs/survey |
 | Positions, flights and sentences | layout, dance, words |
-| The state, and the sound | play, chimes |
-| The views | app, stage, controls, notebook, field_guide, painting, gallery, help |
+| The state, the address, the worker and the sound | play, workbench, link, background, chimes |
+| The views | app, stage, controls, notebook, field_guide, painting, gallery, help, sharing |
+| The studio's views | studio, listing, picker |
 | The drawings | turtle, butterfly, scenery |
 
-It uses Stet's look, icons, dialog, shortcuts and tooltips. It leaves out extra/undo, since the
-game's claim has to cover every position that Undo can bring back, and so they're kept in its own
-type. It leaves out toasts, since each message is about the current position and should last just as
-long, which a status line does.
+It uses Stet's look, icons, dialog, menus, shortcuts, tooltips and toasts. Toasts are only for links,
+since every other message is about the current position and should last just as long, which a status
+line does. It leaves out extra/undo, since the game's claim has to cover every position that Undo can
+bring back, and so they're kept in its own type. It leaves out extra/data_table, since the studio's
+list is a grid of sketches in one order, and extra/sortable, since a flier is set in its place and
+never moved.
