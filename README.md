@@ -55,6 +55,20 @@ been tried only in Chromium.
   numbered crown. A portrait has the title under which its best score was first earned. Playing one
   crown never changes another's portrait or blinks.
 
+## Shuffle
+
+- Every portrait has Shuffle beside Play again. It begins a crown with the same starting crown, the
+  same wanted crown and the same fliers, flying in another order. The first flier stays first.
+- **A shuffle changes only the order of the fliers, and never gives the ring that it was shuffled
+  from.** The same ring begun from a different flier isn't another order.
+- The order is picked at random from those in which blinks can make the crown, since every requested
+  crown has to be one that the page has made. Its par is its own fewest blinks. If there's no such
+  order, the page says so, and the portrait stays open with nothing changed.
+- A shuffled crown is a studio crown, even when it comes from a numbered one. It takes the portrait's
+  title, and has its own link, blinks and portrait. If it's half made, its blinks come back.
+- **Shuffling, and playing what comes of it, never changes the portrait or the blinks of the crown
+  that was shuffled.**
+
 ## The rules that it keeps
 
 These are proved, for every crown and every flock:
