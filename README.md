@@ -94,6 +94,8 @@ These are proved, for every crown and every flock:
 - A portrait is earned just when the turtle wears the wanted crown, and counts the blinks that made
   it. Par earns three stars, and up to two blinks more earn two. Adding a portrait to the album never
   loses a portrait or a better score, and leaves every other crown's alone.
+- A numbered crown's portrait goes into the album under its own number, and never among the studio's.
+  A studio crown's portrait never goes in under a number.
 - A half-made crown that's put aside comes back with the same blinks, and putting it aside leaves
   every other crown's alone.
 - **The studio lists just the other crowns that can be made from its riverbank,** each once and in
@@ -104,7 +106,8 @@ These are proved, for every crown and every flock:
   and `to` are read just when they spell two crowns and a flock of three to seven.
 - A studio crown is filed under its own riverbank and crown. Saving its portrait or its blinks
   changes no other's, and a portrait, with its title, is replaced only by a better score.
-- Joining an earlier version's album to today's loses no portrait or better score, and makes none up.
+- Joining an earlier version's album to today's loses no portrait or better score, makes none up, and
+  moves none to another number.
 
 Where those proofs stop:
 
@@ -130,8 +133,8 @@ These are only tested:
   crash, and in a second tab.
 - That the request, the turtle and the buttons are all in view, at about a hundred sizes of window
   from 320 by 568, or 560 by 320. A smaller one may have to be scrolled.
-- That the page saves each crown in its own place, so that a studio crown and a numbered one never
-  touch each other's portrait or blinks, and that what earlier versions saved still opens.
+- That the page saves each crown's blinks, and a studio crown's portrait, in that crown's own place,
+  and that what earlier versions saved still opens.
 - Finding a link's parts in the address, writing links, and tidying titles.
 - That the studio never shows an earlier riverbank's list, nor a studio crown an earlier position's
   hint or warning, and that the studio can be used by keyboard or by touch, on a phone too.

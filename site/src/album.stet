@@ -48,20 +48,24 @@ pub fn Portrait.stars(self) -> Int {
 pub data Album { portraits: Map<Int, Portrait> = Map() }
 pub Album is Json
 
-pub fn Album.add(edit self, number: Int, take portrait: Portrait) {
-  claim @portraits.get(number) is some(kept) and kept.blinks <= old portrait.blinks
+// A portrait goes in under its own number. A studio crown's has none, and has no place here.
+pub fn Album.add(edit self, portrait: Portrait) {
+  proved require portrait.number is not none
+  claim portrait.number is some(number) and @has_as_good(number, portrait.blinks)
 
   // Playing a crown again never costs the player a portrait or a better score.
-  claim every other, earlier in old @portraits {
-    @portraits.get(other) is some(kept) and kept.blinks <= earlier.blinks
-  }
+  claim every other, earlier in old @portraits { @has_as_good(other, earlier.blinks) }
 
   // Only this crown's place changes, and it holds this portrait or the one that it had.
   claim every other: Int {
     @portraits.get(other) == (old @portraits).get(other)
-      or (other == number and @portraits.get(other) == old portrait)
+      or (portrait.number == other and @portraits.get(other) == portrait)
   }
 
+  @keep_best(portrait.number else panic("a numbered crown's portrait has its number"), portrait)
+}
+
+fn Album.keep_best(edit self, number: Int, take portrait: Portrait) {
   if @portraits.get(number) is some(best) and best.blinks <= portrait.blinks { return }
   @portraits[number] = portrait
 }
@@ -69,6 +73,10 @@ pub fn Album.add(edit self, number: Int, take portrait: Portrait) {
 // This album has a portrait of that crown, with a score that's at least as good.
 spec fn Album.has_as_good(self, number: Int, blinks: Size) -> Bool {
   @portraits.get(number) is some(kept) and kept.blinks <= blinks
+}
+
+spec fn Album.is_filed_by_number(self) -> Bool {
+  every number, portrait in @portraits { portrait.number == number }
 }
 
 pub fn Album.joined(self, other: Album) -> Album {
@@ -81,8 +89,11 @@ pub fn Album.joined(self, other: Album) -> Album {
       or result.portraits.get(number) == other.portraits.get(number)
   }
 
+  // Each portrait stays under its own number.
+  claim if @is_filed_by_number() and other.is_filed_by_number() { result.is_filed_by_number() }
+
   var both = self
-  for number, portrait in other.portraits { both.add(number, portrait) }
+  for number, portrait in other.portraits { both.keep_best(number, portrait) }
   both
 }
 

@@ -9,7 +9,7 @@ test "par earns three stars, and up to two blinks more earn two" {
 test "the album counts the stars of each crown's best portrait" {
   var album = Album {}
   for (number, blinks) in [(1, 9), (1, 4), (1, 7), (2, 3), (4, 8)] {
-    album.add(number, portrait(number, blinks))
+    album.add(portrait(number, blinks))
   }
 
   expect album.stars() == 2 + 3 + 1

@@ -11,6 +11,8 @@ pub Light is Json
 pub type CrownId = numbered(Int) | studio(Design)
 
 pub fn CrownId.number(self) -> Int? {
+  claim every number: Int { (result == number) == (self == :numbered(number)) }
+
   if self is :numbered(number) { number } else { none }
 }
 

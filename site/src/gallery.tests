@@ -59,14 +59,7 @@ test "an album that an earlier version saved keeps its portraits and its better 
   tab = open_game()
   var earlier = Album {}
   for (number, title, blinks) in [(1, "First Light", 1), (2, "The Quarrel", 9), (3, "Twins", 3)] {
-    earlier.add(number, Portrait {
-      number,
-      title,
-      light: :dawn,
-      crown: [:white; 7],
-      blinks,
-      par: 1,
-    })
+    earlier.add(Portrait { number, title, light: :dawn, crown: [:white; 7], blinks, par: 1 })
   }
 
   tab.store(:local, "crown-of-butterflies.album", json.encode(earlier))
@@ -132,7 +125,7 @@ test "a wild crown's portrait is kept after the commissions, and the next wild c
 test "each portrait is shown once, in the order of the crowns' numbers" {
   var album = Album {}
   for number in [40, 12, 13] {
-    album.add(number, Portrait {
+    album.add(Portrait {
       number,
       title: "No. {number}",
       light: :noon,

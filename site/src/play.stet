@@ -154,9 +154,12 @@ fn finish_blink() {
   finished = @game.blink(@leader) else return
   @report = words.report(finished)
   keep_blinks()
-  portrait = Portrait.earned_by(@game, @commission) else return
-  match @commission.id {
-    :numbered(number) => @saved_album.change(it => it.add(number, portrait))
+
+  // It's read just once, so that the prover can see which album the portrait belongs in.
+  asked = @commission
+  portrait = Portrait.earned_by(@game, asked) else return
+  match asked.id {
+    :numbered(_) => @saved_album.change(it => it.add(portrait))
     :studio(design) => @saved_studio.change(it => it.add(design, portrait))
   }
 

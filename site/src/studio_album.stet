@@ -16,6 +16,9 @@ pub data StudioAlbum {
 pub StudioAlbum is Json
 
 pub fn StudioAlbum.add(edit self, design: Design, portrait: Portrait) {
+  // A numbered crown's portrait never comes here.
+  proved require portrait.number is none
+
   // A portrait keeps its place, and so its title, until its score is beaten.
   claim @portraits.get(design) == match (old @portraits).get(design) {
     some(best) if best.blinks <= portrait.blinks => best

@@ -21,6 +21,7 @@ const second_words: List<Text> = [
 // Crowns are numbered from 1.
 pub fn numbered(number: Int) -> Commission {
   require number >= 1
+  claim result.id == :numbered(number)
 
   commissions().get(number - 1) else wild_commission(number)
 }
