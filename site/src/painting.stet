@@ -71,7 +71,22 @@ fn save_picture(id: CrownId) {
   Files.download(Files.from_bytes("crown-{name}.svg", "image/svg+xml", markup))
 }
 
+table Shuffle    | remark: Str {
+  not_asked      | ""
+  searching      | "Looking for another order…"
+  no_other_order | "No other order can make this crown."
+}
+
 pub view PortraitDialog(id: CrownId, portrait: Portrait) {
+  var shuffle = Shuffle.not_asked
+
+  // A task ends with its view, so leaving the portrait calls the shuffle off.
+  task find_another_order {
+    run while @shuffle == :searching
+
+    if not await play.begin_shuffled(id, portrait.title) { @shuffle = :no_other_order }
+  }
+
   <dialog.Dialog
     class="portrait"
     aria-label="Your portrait"
@@ -80,10 +95,12 @@ pub view PortraitDialog(id: CrownId, portrait: Portrait) {
   >
     <Painting id="portrait" portrait={portrait}/>
     <p class="verdict">{words.verdict(portrait)}</p>
+    <p class="remark" role="status">{@shuffle.remark}</p>
     <div class="choices">
       <button on.click={play.return_to(id, portrait.title)}>
         <Icon name={icons.rotate_ccw}/>"Play again"
       </button>
+      <button on.click={@shuffle = :searching}><Icon name={icons.shuffle}/>"Shuffle"</button>
       <button on.click={save_picture(id)}><Icon name={icons.download}/>"Save picture"</button>
       <button class="primary" autofocus on.click={play.begin_after(id)}>
         "Next crown"<Icon name={icons.arrow_right}/>

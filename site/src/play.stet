@@ -12,6 +12,7 @@ import ./game { Game }
 import ./layout { Orbit }
 import ./link
 import ./outlook { Outlook }
+import ./shuffle { design_of, shuffled }
 import ./studio_album { StudioAlbum }
 import ./unfinished { Unfinished }
 import ./wild { numbered }
@@ -209,6 +210,15 @@ pub fn return_to(id: CrownId, title: Str) {
     :studio(_) if id == @commission.id => begin(Commission { ..@commission, title })
     :studio(design) => @overlay = :trial(Trial { design, title, is_from_link: false })
   }
+}
+
+// Begins this crown with its fliers in another order. Returns false, and does nothing, if there's
+// none to offer.
+pub fn begin_shuffled(id: CrownId, title: Str) -> Bool {
+  seed = Random.below(Int.max_value())
+  request = (await background.run(() => shuffled(design_of(id), seed))) else return false
+  begin(Commission.from_studio(request, title))
+  true
 }
 
 task hold_trial {

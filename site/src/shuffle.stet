@@ -1,9 +1,22 @@
 // The same crown, with its fliers in another order.
 import random
+import ./commissions { CrownId }
 import ./design { Design }
 import ./request { Request }
 import ./riverbank { Flock, Riverbank }
 import ./species { Species }
+import ./wild { numbered }
+
+// A portrait doesn't keep its crown's riverbank, so a numbered crown's is looked up.
+pub fn design_of(id: CrownId) -> Design {
+  match id {
+    :numbered(number) => {
+      request = numbered(number).request
+      Design { start: request.start, wanted: request.wanted }
+    }
+    :studio(design) => design
+  }
+}
 
 // Picks one of the other orders in which blinks can make the crown, each as likely as the next.
 // Returns none if there isn't one.

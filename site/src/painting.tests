@@ -1,0 +1,170 @@
+import test_tabs { BrowserTab, becomes_true, css, wait }
+import ./helpers {
+  crown, finish_scramble, finish_trial, flock, follow_link, heading, hurry_through, open_game,
+  open_link, sketch, tally,
+}
+
+import ./wild
+
+with test_tabs
+
+const trio = "/?from=WWWWWWW&flock=BOG&to=BWWGWWO&title=Trio"
+
+fn won(address: Str, route: [Int]) -> BrowserTab {
+  tab = open_link(address)
+  hurry_through(tab, route)
+  tab
+}
+
+fn shuffle(tab: BrowserTab) {
+  tab.click("Shuffle")
+  expect becomes_true(5s, () => tab.count(css("dialog")) == 0)
+}
+
+fn shuffle_from_album(tab: BrowserTab, title: Str) {
+  for control in ["Album", "See {title}, 3 stars"] { tab.click(control) }
+  shuffle(tab)
+}
+
+fn remark(tab: BrowserTab) -> Text { tab.texts(css(".portrait [role=status]")).join("") }
+
+test "a shuffled crown has its own link and portrait, and can be shuffled in turn" {
+  tab = won(trio, [2, 2, 1])
+  expect tab.is_focused("Next crown") and remark(tab) == ""
+  shuffle(tab)
+  expect tab.address() == "/?from=WWWWWWW&flock=BGO&to=BWWGWWO&title=Trio"
+  expect heading(tab) == "Trio" and tally(tab)[1..] == ["0", "3"]
+  hurry_through(tab, [0, 0, 2])
+  shuffle(tab)
+  expect flock(tab) == "BOG" and tab.address() == trio
+  tab.click("Album")
+  expect tab.is_visible("2 portraits, 6 stars")
+}
+
+test "a shuffle that comes to a half-made crown brings its blinks back" {
+  tab = won(trio, [2, 2, 1])
+  shuffle(tab)
+  hurry_through(tab, [0])
+  if each(false, true) { tab.visit("/") }
+  shuffle_from_album(tab, "Trio")
+  expect crown(tab) == "BWWGWWW" and flock(tab) == "WWO" and tally(tab)[1] == "1"
+  tab.click("Undo")
+  expect crown(tab) == "WWWWWWW" and flock(tab) == "BGO"
+}
+
+test "a numbered crown's shuffles are studio crowns, in more than one order" {
+  set_time_limit(120s)
+  tab = won("/?crown=6", [2, 5, 4, 0])
+  shuffle(tab)
+  var flocks = Set<Text>()
+  for _ in 0..30 {
+    expect heading(tab) == "Emerald Wings" and crown(tab) == "WYWYWYW"
+    expect sketch(tab, "wanted").1 == "WGYBYGW"
+    fliers = flock(tab)
+    expect fliers.starts_with("B") and fliers.bytes.sorted() == "BBBGGW".bytes
+    expect fliers is not "BWGBGB" | "BGBBWG" | "BBWGBG"
+
+    // No two of these are the same ring.
+    expect flocks.has(fliers) or not flocks.keys().any(other => (other + other).contains(fliers))
+    _ = flocks.add(fliers)
+    shuffle_from_album(tab, "Emerald Wings")
+  }
+
+  expect flocks.size > 1
+  before = flock(tab)
+  tab.reload()
+  finish_trial(tab)
+  expect flock(tab) == before and heading(tab) == "Emerald Wings"
+  tab.click("Album")
+  expect tab.is_visible("See Emerald Wings, 3 stars") and tab.is_visible("1 portrait, 3 stars")
+}
+
+test "if there's no other order, the portrait says so, and nothing changes" {
+  tab = won("/?crown=5", [3, 0, 3])
+  saved = tab.stored_keys(:unsent).map(key => tab.stored(:unsent, key))
+  for _ in 0..2 {
+    tab.click("Shuffle")
+    expect remark(tab) == "Looking for another order…"
+    wait(1s)
+    expect remark(tab) == "No other order can make this crown." and tab.address() == "/?crown=5"
+  }
+
+  expect tab.stored_keys(:unsent).map(key => tab.stored(:unsent, key)) == saved
+  tab.press("escape")
+  expect tally(tab)[..2] == ["7 of 7", "3"]
+  tab.click("Album")
+  expect tab.count(css(".studio-crowns .tile")) == 0
+  tab.click("See Marigold, 3 stars")
+  expect remark(tab) == ""
+}
+
+test "a shuffle never gives the same ring, begun from another flier" {
+  tab = won("/?from=WWWWWWW&flock=BBOO&to=BWWWWWO", [1])
+  tab.press("escape")
+  for _ in 0..8 {
+    shuffle_from_album(tab, "Studio Crown")
+    expect tab.address() == "/?from=WWWWWWW&flock=BOBO&to=BWWWWWO"
+  }
+}
+
+test "a crown keeps its own blinks when it's shuffled, and its shuffle is played" {
+  tab = won("/?crown=6", [2, 5, 4, 0])
+  tab.click("Play again")
+  hurry_through(tab, [2])
+  before = (crown(tab), flock(tab))
+  shuffle_from_album(tab, "Emerald Wings")
+  expect tally(tab)[1] == "0" and crown(tab) == "WYWYWYW"
+  hurry_through(tab, [0])
+  shuffled = tab.address()
+  tab.visit("/?crown=6")
+  expect tally(tab)[1] == "1" and (crown(tab), flock(tab)) == before
+  follow_link(tab, shuffled)
+  expect tally(tab)[1] == "1"
+}
+
+test "a shuffle has the title of the portrait that's shown, whichever crown is being played" {
+  tab = won(trio, [2, 2, 1])
+  follow_link(tab, trio.replace("Trio", "Other"))
+  hurry_through(tab, [2, 2, 1])
+  shuffle(tab)
+  expect heading(tab) == "Other"
+  shuffle_from_album(tab, "Trio")
+  expect heading(tab) == "Trio"
+}
+
+test "a wild crown can be shuffled" {
+  tab = won("/?crown=37", wild.numbered(37).request.route.map(leader => Int(leader)))
+  shuffle(tab)
+  expect heading(tab) == "Misty Garland" and sketch(tab, "wanted").1 == "WPYGYPO"
+  expect crown(tab) == "GYWYWYG" and flock(tab).bytes.sorted() == "BBOOPPP".bytes
+}
+
+test "leaving the portrait calls off a shuffle that's still being looked for" {
+  (control, left_on) =
+    each(("", "Trio"), ("Play again", "Trio"), ("Next crown", "No. 1 First Light"))
+  tab = won(trio, [2, 2, 1])
+  tab.click("Shuffle")
+  expect remark(tab) == "Looking for another order…"
+  if control.is_empty() { tab.press("escape") } else { tab.click(control) }
+  wait(1s)
+  expect heading(tab) == left_on and not tab.address().contains("BGO")
+}
+
+test "Shuffle works from the keyboard, and a key that's held on it does nothing more" {
+  key = each("enter", "space")
+  tab = won(trio, [2, 2, 1])
+  for _ in 0..2 { tab.press("shift+tab") }
+  expect tab.is_focused("Shuffle")
+  tab.key_down(key)
+  for _ in 0..5 {
+    wait(200ms)
+    tab.key_repeat(key)
+  }
+
+  tab.key_up(key)
+  wait(4s)
+  expect flock(tab) == "BGO" and tally(tab)[1] == "0"
+  tab.press("space")
+  finish_scramble(tab)
+  expect tally(tab)[1] == "1"
+}
