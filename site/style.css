@@ -190,15 +190,18 @@ p, figure, dl, dd { margin: 0 }
 .game .portrait { width: min(30rem, 100vw - 24px); padding: 20px; text-align: center }
 .portrait > svg {
   display: block;
-  width: min(100%, (100dvh - 220px) * 700 / 820);
+  width: min(100%, (100dvh - 270px) * 700 / 820);
   margin: 0 auto;
   box-shadow: 0 6px 24px #2f2a2259;
   rotate: -1.2deg;
   animation: develop 1.2s ease-out;
 }
 
-.portrait .verdict { margin: 18px 0 12px }
+.portrait .verdict { margin: 18px 0 0 }
+.portrait .remark { min-height: 1.5em; margin: 0 0 6px; font-size: .8rem; font-weight: 600; line-height: 1.5 }
 .choices { display: flex; flex-wrap: wrap; justify-content: center; gap: 8px }
+.portrait .choices { display: grid; grid-template-columns: 1fr 1fr; margin: 0 }
+.portrait .choices button { min-height: 40px; padding-inline: 6px; white-space: nowrap }
 
 @keyframes develop { from { filter: sepia(1) brightness(1.7) contrast(.5); rotate: 3deg; scale: .92 } }
 
@@ -331,6 +334,15 @@ p, figure, dl, dd { margin: 0 }
   .sketches svg { max-height: none }
   .blink { height: 44px; font-size: 1.1rem }
   .guide ol { grid-template-columns: repeat(auto-fill, minmax(145px, 1fr)) }
+}
+
+/* In a low, wide window, a portrait has its words and buttons beside it. */
+
+@media (max-height: 520px) and (min-width: 560px) {
+  .game .portrait { display: grid; grid-template: 1fr auto 1fr / minmax(0, 1fr) 18rem; column-gap: 20px; width: min(40rem, 100vw - 24px); max-width: none }
+  .portrait > svg { grid-row: 1 / -1; align-self: center; width: min(100%, (100dvh - 100px) * 700 / 820) }
+  .portrait .verdict { align-self: end; margin: 0 }
+  .portrait .choices { align-self: start }
 }
 
 /* On a small phone that's on its side, the notebook is narrower still. */

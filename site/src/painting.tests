@@ -1,4 +1,4 @@
-import test_tabs { BrowserTab, becomes_true, css, wait }
+import test_tabs { BrowserTab, becomes_true, css, open_blank_tab, wait }
 import ./helpers {
   crown, finish_scramble, finish_trial, flock, follow_link, heading, hurry_through, open_game,
   open_link, sketch, tally,
@@ -167,4 +167,44 @@ test "Shuffle works from the keyboard, and a key that's held on it does nothing 
   tab.press("space")
   finish_scramble(tab)
   expect tally(tab)[1] == "1"
+}
+
+test "at every size, the portrait, its remark and its four buttons are in view" {
+  set_time_limit(120s)
+  tab = won("/?crown=5", [3, 0, 3])
+  wait(1s)
+  before = tab.bounding_box("Shuffle")
+  tab.click("Shuffle")
+  expect becomes_true(5s, () => remark(tab).starts_with("No other order"))
+
+  // The remark doesn't move a button from under a finger.
+  expect tab.bounding_box("Shuffle") == before
+  for width in [320, 360, 390, 559, 560, 667, 844, 1280] {
+    for height in [320, 375, 520, 521, 568, 740, 1024] {
+      if width < 560 and height < 568 { continue }
+      tab.resize(width, height)
+      size = "{width} by {height}"
+      frame = tab.bounding_box(css(".portrait"))
+      boxes = tab.bounding_boxes(css("#portrait, .remark, .portrait button"))
+      expect boxes.size == 6 and frame.y >= 0.0 and frame.y + frame.height <= F64(height)
+      expect frame.x >= 0.0 and frame.x + frame.width <= F64(width)
+      outside = boxes.filter(box => box.y < frame.y or box.y + box.height > frame.y + frame.height)
+      expect (size, outside) == (size, [])
+      expect (size, tab.overflows_horizontally(css(".portrait, .portrait button"))) == (size, false)
+    }
+  }
+}
+
+test "on a phone, a portrait can be shuffled by touch" {
+  set_time_limit(120s)
+  (width, height) = each((320, 568), (568, 320))
+  tab = open_blank_tab()
+  tab.add_touch_screen()
+  tab.resize(width, height)
+  tab.set_frame_rate(10)
+  follow_link(tab, "/?from=WWWWWWW&flock=BOG&to=BWWWWWO")
+  tab.tap("Blink")
+  expect becomes_true(10s, () => tab.is_visible("Shuffle"))
+  tab.tap("Shuffle")
+  expect becomes_true(5s, () => flock(tab) == "BGO")
 }
