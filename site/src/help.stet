@@ -54,6 +54,10 @@ pub view HelpDialog() {
         <strong>"Above the eyes, the crown only gets bolder."</strong>
         " A tag shows the color that a perch still needs, and that color's initial. Finish in par for three stars."
       </li>
+      <li>
+        <strong>"Shuffle"</strong>
+        " on any portrait sets the same crown with its fliers in another order. It's kept as a studio crown, with a portrait of its own."
+      </li>
     </ol>
     <h3>"The studio"</h3>
     <p>

@@ -95,3 +95,9 @@ test "the help explains the studio" {
   tab.press("?")
   expect tab.is_visible("The studio") and tab.has_text(css(".help"), "copy its link for a friend")
 }
+
+test "the help explains Shuffle" {
+  tab = open_game()
+  tab.press("?")
+  expect tab.has_text(css(".help"), "Shuffle on any portrait")
+}
