@@ -9,6 +9,11 @@ pub type Crown = [Species; perch_count]
 // The fliers, in the order in which they pass the turtle's nose. The first follows the last.
 pub type Flock = List<Species> where it.size >= 2
 
+// One is the other, begun from any of its fliers.
+pub spec fn is_same_ring(one: [Species], other: [Species]) -> Bool {
+  any turn in 0..other.size { one == other[turn..] + other[..turn] }
+}
+
 pub data Riverbank { crown: Crown, flock: Flock }
 pub Riverbank is Json
 

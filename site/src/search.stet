@@ -1,6 +1,8 @@
 // Finds the fewest blinks that lead to a crown, by trying every blink, breadth first.
 import ./request { is_spoiled, spoiled_perch }
-import ./riverbank { Crown, Riverbank, blinked, is_route, leads_to, played }
+import ./riverbank {
+  Crown, Riverbank, blinked, is_out_of_reach, is_route, is_same_ring, leads_to, played,
+}
 import ./scramble { perch_count }
 import ./species { Species }
 

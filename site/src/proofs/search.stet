@@ -85,6 +85,44 @@ proof fn turning_gains_nothing(
   }
 }
 
+// The same blinks, made on a flock that hasn't been turned.
+spec fn turned_back(route: [Size], bank: Riverbank, turn: Size) -> [Size] {
+  require is_route(bank, route), turn <= bank.flock.size
+  claim result.size == route.size and is_route(bank, result)
+
+  last = route.last() else return []
+  turned_back(route[..route.size - 1], bank, turn) + [Size(place_after(bank, last, turn))]
+}
+
+proof fn turned_plays_alike(turned: Riverbank, bank: Riverbank, turn: Size, route: [Size]) {
+  require is_turned_by(turned, bank, turn), is_route(turned, route)
+  claim is_turned_by(played(turned, route), played(bank, turned_back(route, bank, turn)), turn)
+
+  if route.last() is some(last) {
+    earlier = route[..route.size - 1]
+    turned_plays_alike(turned, bank, turn, earlier)
+    before = played(bank, turned_back(earlier, bank, turn))
+    turned_blinks_alike(played(turned, earlier), before, turn, last)
+  }
+}
+
+// So a ring has to be searched only once, whichever flier it's begun from.
+pub proof fn same_ring_is_out_of_reach(turned: Riverbank, bank: Riverbank, wanted: Crown) {
+  require turned.crown == bank.crown, is_same_ring(turned.flock, bank.flock)
+  require is_out_of_reach(bank, wanted)
+  claim is_out_of_reach(turned, wanted)
+
+  prove every turn in 0..bank.flock.size {
+    if turned.flock == bank.flock[turn..] + bank.flock[..turn] { is_out_of_reach(turned, wanted) }
+  } by {
+    if turned.flock == bank.flock[turn..] + bank.flock[..turn] {
+      prove every route: List<Size> { not leads_to(turned, route, wanted) } by {
+        if is_route(turned, route) { turned_plays_alike(turned, bank, turn, route) }
+      }
+    }
+  }
+}
+
 // The butterflies that the last digits of a number stand for.
 spec fn last_digits(number: Int, count: Int) -> [Species] {
   require number >= 0, count >= 0
