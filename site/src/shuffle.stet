@@ -82,6 +82,7 @@ fn other_rings(flock: Flock) -> List<List<Species>> {
   add_turns(edit seen, flock)
   all = orders(flock)
   for at, order in all {
+    // What has been seen is just the flock and the rings so far, each begun from any flier.
     invariant every ring in rings { is_other_order(ring, flock) }
     invariant every done in all[..at] { seen.has(done) }
     invariant every other: List<Species> {

@@ -31,8 +31,6 @@ proof fn one_search_rules_out_a_ring(design: Design, searched: Riverbank) {
 proof fn is_its_own_ring(flock: [Species]) {
   require flock.size > 0
   claim is_same_ring(flock, flock)
-
-  prove flock == flock[0..] + flock[..0]
 }
 
 // So an order that's as long as the flock, and has too many of no kind, has too few of none.
