@@ -106,6 +106,10 @@ These are proved, for every crown and every flock:
   and `to` are read just when they spell two crowns and a flock of three to seven.
 - A studio crown is filed under its own riverbank and crown. Saving its portrait or its blinks
   changes no other's, and a portrait, with its title, is replaced only by a better score.
+- **A shuffle changes only the order of the fliers,** keeps the first one first, and never gives the
+  ring that it was shuffled from. Its crown has been made by blinks, and has the fewest as its par.
+  It finds no order only when no other order can make the crown.
+- A shuffled crown's riverbank is never that of the crown that was shuffled, so it's filed apart.
 - Joining an earlier version's album to today's loses no portrait or better score, makes none up, and
   moves none to another number.
 
@@ -135,6 +139,10 @@ These are only tested:
   from 320 by 568, or 560 by 320. A smaller one may have to be scrolled.
 - That the page saves each crown's blinks, and a studio crown's portrait, in that crown's own place,
   and that what earlier versions saved still opens.
+- That Shuffle starts from the portrait's own crown and takes its title, and that every order that
+  can make the crown comes up. That the page then leaves the first crown's portrait and blinks alone.
+- That a portrait's four buttons are in view, at about fifty sizes from 320 by 568, or 560 by 320, and
+  that Shuffle works by keyboard or by touch.
 - Finding a link's parts in the address, writing links, and tidying titles.
 - That the studio never shows an earlier riverbank's list, nor a studio crown an earlier position's
   hint or warning, and that the studio can be used by keyboard or by touch, on a phone too.
@@ -143,7 +151,9 @@ These are only tested:
 
 That a studio crown never freezes the page was measured by hand. Its searches run in a worker. The
 largest riverbank that could be found, PWWYYYO with the flock GGBBOPO, lists its 929 crowns in about
-a second, and the page's longest pause was under 0.1 s.
+a second, and the page's longest pause was under 0.1 s. Shuffle searches there too, one order at a
+time, and usually takes about 0.1 s. The slowest crown that could be found, BPWBOGY from GWWYOGB with
+the flock YPOBGYG, can be made in only 12 of its 180 rings, and took up to 2 s in eight tries.
 
 The sound is tested only for not breaking the game. Nothing checks how it sounds.
 
@@ -171,6 +181,10 @@ The sound is tested only for not breaking the game. Nothing checks how it sounds
   mended, and its notice stays until it's dismissed.
 - A studio crown's hint or warning comes when its search is over, which can take a moment. If the
   worker can't be loaded, as when the connection has gone, the page searches by itself, and pauses.
+- Each ring that Shuffle can offer is as likely as the next, even one that has been played before. It
+  always writes a ring the same way, with shyer fliers as early as they can be. So a crown that was
+  begun from a link that writes that ring another way is a different crown, with its own blinks.
+- The portrait stays open while Shuffle is searching, and leaving it calls the shuffle off.
 - The higher a studio crown's par, the later in the day it's set.
 
 ## The code
@@ -180,8 +194,8 @@ It's all in site/src.
 | For | Files |
 |-|-|
 | The rules, with no vars or views | species, scramble, riverbank, request, game, album, unfinished, design, studio_album |
-| Making and solving crowns | commissions, wild, search, outlook, catalog |
-| Why the search misses nothing | proofs/search, proofs/survey |
+| Making and solving crowns | commissions, wild, search, outlook, catalog, shuffle |
+| Why the searches miss nothing | proofs/search, proofs/survey, proofs/shuffle |
 | Positions, flights and sentences | layout, dance, words |
 | The state, the address, the worker and the sound | play, workbench, link, background, chimes |
 | The views | app, stage, controls, notebook, field_guide, painting, gallery, help, sharing |

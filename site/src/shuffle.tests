@@ -33,7 +33,7 @@ test "an order in which the crown can't be made is never offered" {
 }
 
 test "a ring is always written the same way" {
-  expect flocks("WWWWWWW", "BOBO", "BWWWWWO").size == 1
+  expect flocks("WWWWWWW", "BOBO", "BWWWWWO") == ["BOOB"]
 }
 
 // A ring's name is the first, in the alphabet, of the ways to write it.
