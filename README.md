@@ -104,32 +104,32 @@ These are proved, for every crown and every flock:
 - **A link's crown is accepted just when the studio would list it.** The request is then for that
   very riverbank and crown, has been made by blinks, and has the fewest as its par. `from`, `flock`
   and `to` are read just when they spell two crowns and a flock of three to seven.
-- A studio crown is filed under its own riverbank and crown. Saving its portrait or its blinks
+- A studio crown is known by its riverbank and its wanted crown. Saving a portrait or blinks under one
   changes no other's, and a portrait, with its title, is replaced only by a better score.
 - **A shuffle changes only the order of the fliers,** keeps the first one first, and never gives the
   ring that it was shuffled from. Its crown has been made by blinks, and has the fewest as its par.
-  It finds no order only when no other order can make the crown.
-- A shuffled crown's riverbank is never that of the crown that was shuffled, so it's filed apart.
+  If any other order can make the crown, Shuffle finds one.
 - Joining an earlier version's album to today's loses no portrait or better score, makes none up, and
   moves none to another number.
 
 Where those proofs stop:
 
-- They're about the rules, and not the page. Passing them the right game and pair, and showing their
-  answers, is only tested.
-- They take each species' boldness and order of perches from the tables in species.stet.
-- A blink is proved to end without a panic. So is playing a route (`Riverbank.after`), unless the
-  route is long enough to overflow the stack. No proof assumes that it returns.
-- The rest are about calls that return. In particular, the search isn't proved to end, or to be
-  quick. It may panic on a flock of more than 17, and the page has none larger than 7.
+- They're about the rules, and say little of the page. That it gives them the right crown, game and
+  pair, and then shows and saves their answers, is only tested. So it's only tested that the page
+  saves a crown's blinks, or a studio crown's portrait, under the crown that's being played, and that
+  Shuffle starts from the portrait's own crown and leaves that one's portrait and blinks alone.
+- They take the game's settings on trust: each species' boldness, letter and order of perches, and
+  that a studio flock has three to seven fliers. Tests spell those out.
+- A blink is proved to finish without an error. So is a series of blinks, unless it's long enough to
+  overflow the stack. The other proofs say only that an answer is right if one comes. In particular,
+  the search isn't proved to finish, or to be quick. It could fail on a flock of more than 17, but the
+  page has none larger than 7.
+- That the two fliers who come in are in the flock is checked on every blink.
 
-That a blink's pair is in the flock is checked at run time.
-
-These are only tested:
+These are only tested, too:
 
 - That each of the twelve commissions' par is the fewest blinks. A test runs the proved search on all
   twelve.
-- That each species' boldness, color and order of perches stay as they are. Tests spell out all six.
 - That a number always gives the same crown. Tests pin crowns 1 to 100, 1,000 and 1,000,000,000, and
   open two of them in the page itself.
 - That a wild crown takes at least three blinks, which is tested for numbers 13 to 40.
@@ -137,10 +137,10 @@ These are only tested:
   crash, and in a second tab.
 - That the request, the turtle and the buttons are all in view, at about a hundred sizes of window
   from 320 by 568, or 560 by 320. A smaller one may have to be scrolled.
-- That the page saves each crown's blinks, and a studio crown's portrait, in that crown's own place,
-  and that what earlier versions saved still opens.
-- That Shuffle starts from the portrait's own crown and takes its title, and that every order that
-  can make the crown comes up. That the page then leaves the first crown's portrait and blinks alone.
+- That what earlier versions saved still opens.
+- That Shuffle takes the portrait's title, and that every ring that can make the crown comes up. No
+  proof or test checks that they come up equally often.
+- Which crown the bare address and Next crown open.
 - That a portrait's four buttons are in view, at about fifty sizes from 320 by 568, or 560 by 320, and
   that Shuffle works by keyboard or by touch.
 - Finding a link's parts in the address, writing links, and tidying titles.
