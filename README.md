@@ -17,6 +17,9 @@ been tried only in Chromium.
 - Wild crowns stay as they are. That one takes at least three blinks is only tested.
 - Undo doesn't take back Start over.
 - The bare address stays each visitor's own: it opens their first crown with no portrait.
+- A ring that a link writes from another flier is a separate crown from the one that Shuffle writes,
+  with its own blinks and portrait.
+- Saved text that can't be read counts as empty.
 
 ## How to play
 
@@ -166,8 +169,7 @@ The sound is tested only for not breaking the game. Nothing checks how it sounds
   counts, and is saved, once its scramble is over.
 - Holding a key down makes just one blink.
 - Play again takes up a replay that was left half made. Two tabs on one crown follow each other.
-- If the browser can't save, the page says so once, and keeps everything until it's closed. Saved
-  text that can't be read counts as empty.
+- If the browser can't save, the page says so once, and keeps everything until it's closed.
 - The flock begins held for anyone whose device asks for less motion.
 - A link can name crowns up to 1,000,000,000. After that one comes the first that has no portrait.
 - A new flier is a White at the end of the flock, and Remove a flier takes the last. The studio's
@@ -182,8 +184,7 @@ The sound is tested only for not breaking the game. Nothing checks how it sounds
 - A studio crown's hint or warning comes when its search is over, which can take a moment. If the
   worker can't be loaded, as when the connection has gone, the page searches by itself, and pauses.
 - Each ring that Shuffle can offer is as likely as the next, even one that has been played before. It
-  always writes a ring the same way, with shyer fliers as early as they can be. So a crown that was
-  begun from a link that writes that ring another way is a different crown, with its own blinks.
+  always writes a ring the same way, with shyer fliers as early as they can be.
 - The portrait stays open while Shuffle is searching, and leaving it calls the shuffle off.
 - The higher a studio crown's par, the later in the day it's set.
 
