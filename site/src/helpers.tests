@@ -4,8 +4,8 @@ import ./species { Species }
 
 // Fewer frames make a test quicker, and the game keeps the same time. The sound is turned off,
 // since it would move every test to a real browser.
-pub fn open_game(address: Str = "/") -> BrowserTab {
-  tab = open_tab(address)
+pub fn open_game(address: Str = "/", browser: Str = "tab") -> BrowserTab {
+  tab = open_tab(address, browser: browser)
   tab.set_frame_rate(10)
   tab.store(:local, "crown-of-butterflies.sound", "false")
   tab
