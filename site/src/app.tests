@@ -337,10 +337,10 @@ fn selectors_with_backgrounds() -> List<Text> {
 }
 
 // Stet's notice has white words, and moves into whichever dialog is open.
-test "the page's styles don't repaint the notice that a save has failed" {
+test "the page's styles don't repaint the notice that Sound couldn't be saved" {
   tab = open_game()
   tab.set_storage_full(true)
-  win_with(tab, [3])
+  for control in ["Sound", "Album"] { tab.click(control) }
   expect tab.count(css("dialog button", text: "Dismiss")) == 1
   expect selectors_with_backgrounds().filter(it => tab.count(css(it, text: "Dismiss")) > 0) == []
 }

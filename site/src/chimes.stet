@@ -2,6 +2,7 @@
 import browser
 import storage
 import ./dance { Arrival }
+import ./saves
 import ./species { Perch }
 
 // A pentatonic scale, so that any run of notes sounds well. It rises round the ring.
@@ -21,7 +22,10 @@ pub live is_on = @wants_sound.value
 // A browser allows sound only after a press, so this is made at the first blink.
 var audio: AudioContext? = none
 
-pub fn toggle() { @wants_sound.set(not @is_on) }
+pub fn toggle() {
+  @wants_sound.set(not @is_on)
+  saves.save_the_rest()
+}
 
 pub fn blink() {
   if @is_on and @audio is none and window.supports("AudioContext") { @audio = AudioContext() }

@@ -9,6 +9,7 @@ pub Light is Json
 
 // What makes one crown the same as another. A title is no part of it.
 pub type CrownId = numbered(Int) | studio(Design)
+pub CrownId is Json
 
 pub fn CrownId.number(self) -> Int? {
   claim every number: Int { (result == number) == (self == :numbered(number)) }

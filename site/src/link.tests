@@ -42,9 +42,8 @@ test "a copy of crown 1 isn't crown 1, even with its number in the link" {
 
 test "a studio crown has its own blinks, and leaves what earlier versions read alone" {
   tab = open_game("/?crown=1")
-  hurry_through(tab, [0])
-  saved = tab.stored(:unsent, "crown-of-butterflies.unfinished")
-  expect saved == `{"routes":[[1,[0]]]}`
+  saved = `{"routes":[[1,[0]]]}`
+  tab.store(:unsent, "crown-of-butterflies.unfinished", saved)
   follow_link(tab, copy_of_first_light)
   expect tally(tab)[1] == "0"
   hurry_through(tab, [4])

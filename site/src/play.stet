@@ -1,8 +1,7 @@
 // The state of the game on the screen, and everything that the player can do to it.
 import router
-import storage
 import widgets/toasts
-import ./album { Album, Portrait }
+import ./album { Portrait }
 import ./background
 import ./chimes
 import ./commissions { Commission, CrownId }
@@ -12,42 +11,17 @@ import ./game { Game }
 import ./layout { Orbit }
 import ./link
 import ./outlook { Outlook }
+import ./saves
 import ./shuffle { design_of, shuffled }
-import ./studio_album { StudioAlbum }
-import ./unfinished { Unfinished }
 import ./wild { numbered }
 import ./words
 
 // How long each pair of fliers stays closest.
 const seconds_a_pair = 1.6
 
-// Only the area `:unsent` outlasts a crash of the browser. Earlier versions of the page kept the
-// album outside it, so that one is still read.
-live saved_album = storage.slot("crown-of-butterflies.album", Album {}, area: :unsent)
-live earlier_album = storage.slot("crown-of-butterflies.album", Album {})
-pub live album = @saved_album.value.joined(@earlier_album.value)
-
-live unfinished = storage.slot(
-  "crown-of-butterflies.unfinished",
-  Unfinished {},
-  area: :unsent,
-  on.outside_change: catch_up(),
-)
-
-// Studio crowns have a slot of their own, so that an earlier version can't write over them.
-live saved_studio = storage.slot(
-  "crown-of-butterflies.studio",
-  StudioAlbum {},
-  area: :unsent,
-  on.outside_change: catch_up(),
-)
-
-pub live studio_album = @saved_studio.value
-
-live kept_route = match @commission.id {
-  :numbered(number) => @unfinished.value.route(number)
-  :studio(design) => @studio_album.route(design)
-}
+pub live album = saves.collection.album
+pub live studio_album = saves.collection.studio
+live kept_route = saves.collection.route(@commission.id)
 
 // A studio crown that's to be played, once the page has made it by blinks.
 pub data Trial { design: Design, title: Text, is_from_link: Bool }
@@ -154,30 +128,18 @@ fn finish_blink() {
   @scramble = none
   finished = @game.blink(@leader) else return
   @report = words.report(finished)
-  keep_blinks()
-
-  // It's read just once, so that the prover can see which album the portrait belongs in.
-  asked = @commission
-  portrait = Portrait.earned_by(@game, asked) else return
-  match asked.id {
-    :numbered(_) => @saved_album.change(it => it.add(portrait))
-    :studio(design) => @saved_studio.change(it => it.add(design, portrait))
-  }
-
+  save()
+  if not @game.is_won() { return }
   chimes.fanfare()
   present_portrait()
 }
 
-fn keep_blinks() {
-  (title, played) = (@commission.title, @game)
-  match @commission.id {
-    :numbered(number) => @unfinished.change(it => it.keep(number, played))
-    :studio(design) => @saved_studio.change(it => it.keep(design, title, played))
-  }
-}
+fn save() { saves.keep(@game, @commission) }
 
 // A crown is the same in every tab, so that a blink in one never writes over another's.
-fn catch_up() {
+task catch_up {
+  restart on @kept_route
+
   if @kept_route != @game.route_to_keep() { resume() }
 }
 
@@ -260,12 +222,12 @@ pub fn undo() {
   if @scramble is none { @game.undo() }
   @scramble = none
   forget_remarks()
-  keep_blinks()
+  save()
 }
 
 pub fn start_over() {
   put_on_stage(Game(@commission.request))
-  keep_blinks()
+  save()
 }
 
 pub fn toggle_hold() {

@@ -2,7 +2,6 @@
 import json { Json }
 import ./album { Portrait }
 import ./design { Design }
-import ./game { Game }
 
 pub data HalfMade { title: Text, route: List<Size> }
 pub HalfMade is Json
@@ -39,20 +38,22 @@ pub fn StudioAlbum.route(self, design: Design) -> List<Size> {
   @half_made.get(design)?.route else []
 }
 
-pub fn StudioAlbum.keep(edit self, design: Design, title: Str, game: Game) {
-  claim @route(design) == game.route_to_keep()
-  claim if @half_made.get(design) is some(kept) { kept.title == title and kept.route.size > 0 }
+pub fn StudioAlbum.keep(edit self, design: Design, begun: HalfMade) {
+  claim @route(design) == begun.route
+  claim if @half_made.get(design) is some(kept) {
+    kept.title == begun.title and kept.route.size > 0
+  }
+
   claim every other: Design {
     other == design or @half_made.get(other) == (old @half_made).get(other)
   }
 
   claim identical(@portraits, old @portraits)
 
-  route = game.route_to_keep()
-  if route.is_empty() {
+  if begun.route.is_empty() {
     _ = @half_made.swap_remove(design)
   } else {
-    @half_made[design] = HalfMade { title, route }
+    @half_made[design] = begun
   }
 }
 

@@ -1,11 +1,12 @@
 import ./commissions { commissions }
+import ./game { Game }
 
 test "a crown that's finished, or back at its start, takes no room" {
   first_light = commissions()[0]
   var unfinished = Unfinished {}
-  unfinished.keep(1, Game.after(first_light.request, [0]))
+  unfinished.keep(1, Game.after(first_light.request, [0]).route_to_keep())
   expect unfinished.routes.size == 1
-  unfinished.keep(1, Game.after(first_light.request, each<List<Size>>([], [0, 3])))
+  unfinished.keep(1, Game.after(first_light.request, each<List<Size>>([], [0, 3])).route_to_keep())
   expect unfinished == Unfinished {}
 }
 

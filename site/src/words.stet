@@ -59,6 +59,8 @@ pub const stuck = "No blinks can make the crown from here. Undo, and try another
 
 pub const invitation = "Blink, and the drinkers fly off as the two glowing fliers come in."
 
+pub const unsaved = "Your changes couldn't be saved on this device."
+
 pub const malformed = "That link is malformed. It needs seven color letters for each crown, and three to seven for the flock."
 
 // Why the studio wouldn't list this crown.

@@ -1,0 +1,142 @@
+// What the page saves: one portrait, or one crown's blinks, at a time. No tab ever has to write
+// what another has earned, so none can write over it.
+import json { Json }
+import ./album { Album, Portrait }
+import ./commissions { Commission, CrownId }
+import ./game { Game }
+import ./riverbank { spelling }
+import ./studio_album { HalfMade, StudioAlbum }
+import ./unfinished { Unfinished }
+
+// `replaces` has the blinks that an earlier version of the page had saved for the crown by then.
+pub type Deed = won(Portrait) | blinked(HalfMade, replaces: List<Size>)
+pub Deed is Json
+
+pub type Keepsake { pub readonly crown: CrownId, pub readonly deed: Deed, pub since: Moment }
+  // A numbered crown's portrait has that number, and a studio crown's has none.
+  claim if @deed is :won(portrait) { portrait.number == @crown.number() }
+
+pub Keepsake is Json { is_saved = true }
+
+// Returns none until the crown is won.
+pub fn Keepsake.of_portrait(game: Game, commission: Commission, now: Moment) -> Keepsake? {
+  claim match Portrait.earned_by(game, commission) {
+    some(portrait) => result is some(it) and it.crown == commission.id and it.deed == :won(portrait)
+    none => result is none
+  }
+
+  Keepsake {
+    crown: commission.id,
+    deed: :won(try Portrait.earned_by(game, commission)),
+    since: now,
+  }
+}
+
+pub fn Keepsake.of_blinks(
+  game: Game,
+  commission: Commission,
+  earlier: Collection,
+  now: Moment,
+) -> Keepsake {
+  claim result.crown == commission.id
+  claim result.deed is :blinked(half_made, replaces)
+    and (half_made.title, half_made.route) == (commission.title, game.route_to_keep())
+    and replaces == earlier.route(commission.id)
+
+  half_made = HalfMade { title: commission.title, route: game.route_to_keep() }
+  Keepsake {
+    crown: commission.id,
+    deed: :blinked(half_made, earlier.route(commission.id)),
+    since: now,
+  }
+}
+
+// Each score has a name of its own, so that a worse portrait can't take a better one's place.
+pub fn Keepsake.name(self) -> Text {
+  crown = match @crown {
+    :numbered(number) => "{number}"
+    :studio(design) =>
+      "{spelling(design.start.crown)}-{spelling(design.start.flock)}-{spelling(design.wanted)}"
+  }
+
+  match @deed {
+    :won(portrait) => "{crown}/won-in-{portrait.blinks}"
+    :blinked(_, _) => "{crown}/blinks"
+  }
+}
+
+// A crown that's finished, or back at its start, takes no room unless it has blinks to replace.
+pub fn Keepsake.is_blank(self) -> Bool {
+  @deed is :blinked(half_made, replaces) and half_made.route.is_empty() and replaces.is_empty()
+}
+
+// All that the player has earned or begun.
+pub data Collection {
+  album: Album = Album {},
+  unfinished: Unfinished = Unfinished {},
+  studio: StudioAlbum = StudioAlbum {},
+}
+
+pub fn Collection.route(self, crown: CrownId) -> List<Size> {
+  match crown {
+    :numbered(number) => @unfinished.route(number)
+    :studio(design) => @studio.route(design)
+  }
+}
+
+spec fn Collection.portrait(self, crown: CrownId) -> Portrait? {
+  match crown {
+    :numbered(number) => @album.portraits.get(number)
+    :studio(design) => @studio.portraits.get(design)
+  }
+}
+
+spec fn Collection.has_as_good(self, crown: CrownId, blinks: Size) -> Bool {
+  @portrait(crown) is some(kept) and kept.blinks <= blinks
+}
+
+fn Collection.add(edit self, keepsake: Keepsake) {
+  spec crown = keepsake.crown
+  claim every other: CrownId {
+    other == crown
+      or (@portrait(other) == (old self).portrait(other)
+        and @route(other) == (old self).route(other))
+  }
+
+  claim @portrait(crown) == match keepsake.deed {
+    :won(portrait) if not (old self).has_as_good(crown, portrait.blinks) => some(portrait)
+    else => (old self).portrait(crown)
+  }
+
+  claim @route(crown) == keepsake.route_after((old self).route(crown))
+
+  match keepsake.deed {
+    :won(portrait) => match keepsake.crown {
+      :numbered(_) => @album.add(portrait)
+      :studio(design) => @studio.add(design, portrait)
+    }
+    :blinked(half_made, replaces) => {
+      // A tab that still has an earlier version may have played the crown since.
+      earlier = @route(keepsake.crown)
+      if not earlier.is_empty() and earlier != replaces { return }
+      match keepsake.crown {
+        :numbered(number) => @unfinished.keep(number, half_made.route)
+        :studio(design) => @studio.keep(design, half_made)
+      }
+    }
+  }
+}
+
+spec fn Keepsake.route_after(self, earlier: [Size]) -> [Size] {
+  match @deed {
+    :blinked(half_made, replaces) if earlier.is_empty() or earlier == replaces => half_made.route
+    else => earlier
+  }
+}
+
+// What earlier versions saved, with these added in turn.
+pub fn Collection.adding(self, keepsakes: [Keepsake]) -> Collection {
+  var all = self
+  for keepsake in keepsakes { all.add(keepsake) }
+  all
+}
