@@ -136,7 +136,37 @@ spec fn Keepsake.route_after(self, earlier: [Size]) -> [Size] {
 
 // What earlier versions saved, with these added in turn.
 pub fn Collection.adding(self, keepsakes: [Keepsake]) -> Collection {
+  // No portrait is lost or made worse, whatever else was saved and in whatever order.
+  claim every crown: CrownId {
+    if @portrait(crown) is some(portrait) { result.has_as_good(crown, portrait.blinks) }
+  }
+
+  claim every keepsake in keepsakes {
+    if keepsake.deed is :won(portrait) { result.has_as_good(keepsake.crown, portrait.blinks) }
+  }
+
+  // None is made up, or moved to another crown.
+  claim every crown: CrownId {
+    result.portrait(crown) == @portrait(crown)
+      or any keepsake in keepsakes { keepsake.is_portrait(crown, result.portrait(crown)) }
+  }
+
+  // A crown's blinks depend on no other crown's keepsakes.
+  claim every crown: CrownId {
+    result.route(crown) == route_through(keepsakes, crown, @route(crown))
+  }
+
   var all = self
   for keepsake in keepsakes { all.add(keepsake) }
   all
+}
+
+spec fn Keepsake.is_portrait(self, crown: CrownId, portrait: Portrait?) -> Bool {
+  @crown == crown and @deed is :won(own) and portrait == own
+}
+
+spec fn route_through(keepsakes: [Keepsake], crown: CrownId, earlier: [Size]) -> [Size] {
+  last = keepsakes.last() else return earlier
+  before = route_through(keepsakes[..keepsakes.size - 1], crown, earlier)
+  if last.crown == crown { last.route_after(before) } else { before }
 }
