@@ -39,14 +39,16 @@ pub live collection = @earlier.adding(@keepsakes.values().sorted_by(keepsake => 
 
 // Saves the crown's blinks, and its portrait if it's won.
 pub fn keep(game: Game, commission: Commission) {
+  // A tab that was frozen may not have heard of another's saves.
+  read_again()
   now = Clock.now()
   var blinks = Keepsake.of_blinks(game, commission, @earlier, now)
 
   // A half-made crown keeps its place in the album, and a portrait its title.
-  if latest(key_of(blinks)) is some(begun) { blinks.since = begun.since }
+  if @keepsakes.get(key_of(blinks)) is some(begun) { blinks.since = begun.since }
   put(blinks)
-  if Keepsake.of_portrait(game, commission, now) is some(portrait) {
-    put(latest(key_of(portrait)) else portrait)
+  if Keepsake.of_portrait(game, commission, now) is some(won) and not @keepsakes.has(key_of(won)) {
+    put(won)
   }
 
   save_the_rest()
@@ -57,10 +59,6 @@ pub fn keep(game: Game, commission: Commission) {
 }
 
 fn key_of(keepsake: Keepsake) -> Text { prefix + keepsake.name() }
-
-fn latest(key: Str) -> Keepsake? {
-  if @unsaved.has(key) { @keepsakes.get(key) } else { read(key) }
-}
 
 fn put(keepsake: Keepsake) {
   key = key_of(keepsake)

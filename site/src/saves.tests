@@ -1,6 +1,6 @@
 import random
 import test_tabs { BrowserTab, css }
-import ./helpers { attributes, follow_link, hurry_through, open_game, tally }
+import ./helpers { attributes, crown, follow_link, heading, hurry_through, open_game, tally }
 
 with test_tabs
 
@@ -115,4 +115,152 @@ test "whatever two tabs do, unseen by each other or with no room, every best sco
 fn portraits(tab: BrowserTab) -> List<Text> {
   attributes(tab, ".album > .tiles .earned", "aria-label")
     + attributes(tab, ".studio-crowns .earned", "aria-label")
+}
+
+// As the version before keepsakes saved it, after crown 1 and Trio were won, with one blink made on
+// crown 3 and one on Trio's shuffle.
+fn open_earlier_version(address: Str) -> BrowserTab {
+  start = `{"start":{"crown":["white","white","white","white","white","white","white"],"flock":`
+  wanted = `["morpho","white","white","malachite","white","white","julia"]`
+  tab = open_game()
+  tab.store(
+    :unsent,
+    "crown-of-butterflies.album",
+    `{"portraits":[[1,{"number":1,"title":"First Light","light":"dawn","crown":`
+      + `["morpho","sulphur","white","sulphur","white","sulphur","julia"],"blinks":1,"par":1}]]}`,
+  )
+  tab.store(
+    :unsent,
+    "crown-of-butterflies.studio",
+    `{"portraits":[[`
+      + start
+      + `["morpho","julia","malachite"]},"wanted":`
+      + wanted
+      + `},{"title":"Trio","light":"noon","crown":`
+      + wanted
+      + `,"blinks":3,"par":3}]],`
+      + `"half_made":[[`
+      + start
+      + `["morpho","malachite","julia"]},"wanted":`
+      + wanted
+      + `},{"title":"Trio","route":[0]}]]}`,
+  )
+  tab.store(:unsent, "crown-of-butterflies.unfinished", `{"routes":[[3,[3]]]}`)
+  follow_link(tab, address)
+  tab
+}
+
+const shuffled_trio = "/?from=WWWWWWW&flock=BGO&to=BWWGWWO"
+
+test "the portraits and half-made crowns that an earlier version saved still open" {
+  tab = open_earlier_version("/")
+  expect heading(tab) == "No. 2 The Quarrel" and totals(tab) == "2 portraits, 6 stars"
+  expect tab.is_visible("See Trio, 3 stars") and tab.is_visible("Play Trio, half made")
+  tab.click("Play Twins")
+  expect tally(tab)[..2] == ["6 of 7", "1"]
+}
+
+test "blinks that an earlier version saved can be added to, taken back or finished, for good" {
+  (address, rest) = each<(Text, List<Int>)>(("/?crown=3", [3]), (shuffled_trio, [0, 2]))
+  (key, route, blinks) =
+    each<(Text, List<Int>, Text)>(("f", [1], "2"), ("z", [], "0"), ("f", rest, "0"))
+  tab = open_earlier_version(address)
+  tab.press(key)
+  hurry_through(tab, route)
+  follow_link(tab, address)
+  expect tally(tab)[1] == blinks
+}
+
+test "blinks still arrive from a tab that has an earlier version" {
+  tab = open_earlier_version("/?crown=3")
+  tab.click("Undo")
+  tab.store(:unsent, "crown-of-butterflies.unfinished", `{"routes":[[3,[3,0]]]}`)
+  expect tally(tab)[1] == "2"
+  tab.click("Undo")
+  tab.reload()
+  expect tally(tab)[..2] == ["6 of 7", "1"]
+}
+
+test "blinks that couldn't be saved give way to later ones from another tab" {
+  (first, second) = (open_game("/?crown=4"), open_game("/?crown=4"))
+  first.set_storage_full(true)
+  hurry_through(first, [0])
+  first.set_storage_full(false)
+  hurry_through(second, [5, 3])
+  expect tally(first)[1] == "2" and crown(first) == crown(second)
+  for control in ["Album", "Play Twins"] { first.click(control) }
+  hurry_through(first, [3])
+  first.visit("/?crown=4")
+  expect tally(first)[1] == "2" and tally(second)[1] == "2"
+}
+
+test "any save brings a portrait that couldn't be saved with it" {
+  tab = open_game()
+  tab.set_storage_full(true)
+  hurry_through(tab, [3])
+  tab.click("Next crown")
+  tab.set_storage_full(false)
+  if each(false, true) { tab.click("Sound") } else { hurry_through(tab, [0]) }
+  tab.reload()
+  expect totals(tab) == "1 portrait, 3 stars"
+}
+
+test "the page says once that it can't save, and again only if it has saved in between" {
+  tab = open_game("/?crown=4")
+  var notices = List<Int>()
+  for is_full in [true, true, false, true] {
+    tab.set_storage_full(is_full)
+    hurry_through(tab, [0])
+    tab.click("Undo")
+    notices.push(tab.count("Dismiss"))
+    if tab.is_visible("Dismiss") { tab.click("Dismiss") }
+  }
+
+  expect notices == [1, 0, 0, 1]
+}
+
+test "a keepsake that can't be read counts as empty, and costs no other" {
+  tab = open_game()
+  hurry_through(tab, [3])
+  [key] = tab.stored_keys(:unsent) else panic("a finished crown should have just one key")
+  tab.click("Next crown")
+  hurry_through(tab, [3])
+  tab.store(:unsent, key, `{"crown": 7`)
+  tab.visit("/")
+  expect heading(tab) == "No. 1 First Light" and totals(tab) == "1 portrait, 3 stars"
+  tab.press("escape")
+  hurry_through(tab, [3])
+  tab.reload()
+  expect totals(tab) == "2 portraits, 6 stars"
+}
+
+test "the album has studio crowns in the order that they were first won or begun" {
+  set_time_limit(120s)
+  tab = open_game()
+  attempts: List<(Text, Attempt)> = [
+    ("YWYBOW", :over_par), ("WWYBOW", :at_par), ("YWYBOW", :at_par),
+    ("YYYBOW", :half_made), ("WWWBOW", :half_made), ("YYYBOW", :half_made),
+  ]
+
+  for (flock, how) in attempts {
+    follow_link(tab, "/?from=WYWYWYW&flock={flock}&to=BYWYWYO&title={flock}")
+    hurry_through(tab, how.route)
+  }
+
+  tab.visit("/")
+  tab.click("Album")
+  expect attributes(tab, ".studio-crowns .tile", "aria-label") == [
+    "See YWYBOW, 3 stars",
+    "See WWYBOW, 3 stars",
+    "Play YYYBOW, half made",
+    "Play WWWBOW, half made",
+  ]
+}
+
+test "a tab that hasn't heard of another's portrait takes it in at its own next save" {
+  (tab, other) = (open_game("/?crown=3"), open_game("/?crown=1", browser: "other"))
+  hurry_through(other, [3])
+  for key, text in saved_texts(other) { tab.store(:unsent, key, text, is_heard: false) }
+  hurry_through(tab, [3])
+  expect totals(tab) == "1 portrait, 3 stars"
 }
