@@ -14,6 +14,7 @@ const letters = { white: "W", sulphur: "Y", purplewing: "P", malachite: "G", jul
 
 export const blinkCount = ".tally div:nth-child(2) dd"
 export const trio = "/?from=WWWWWWW&flock=BOG&to=BWWGWWO&title=Trio"
+export const never = () => new Promise(() => {})
 
 // Waits until `read` gives `wanted`, and fails if it hasn't in time.
 export async function becomes(read, wanted, seconds = 30) {
@@ -49,11 +50,15 @@ class Browser {
   site = process.env.SITE
   profile = mkdtempSync(join(tmpdir(), "butterflies-"))
 
+  // The server awaits this before it sends the search's script, and sends what it returns.
+  searchScript = script => script
+
   async serve() {
     this.server = createServer(async (request, response) => {
       const path = new URL(request.url, this.origin).pathname.replace(/\/$/, "/index.html")
-      const body = await readFile(join(this.site, path)).catch(() => null)
+      let body = await readFile(join(this.site, path)).catch(() => null)
       if (body === null) return response.writeHead(404).end()
+      if (path.includes("worker")) body = await this.searchScript(body)
       response.writeHead(200, { "content-type": types[extname(path)], "cache-control": "no-store" })
       response.end(body)
     })

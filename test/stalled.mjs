@@ -1,0 +1,24 @@
+#!/usr/bin/env node
+// The simulated browser has no workers, so what comes of a stalled connection is tested here.
+import assert from "node:assert/strict"
+import { becomes, blinkCount, check, never, trio } from "./support/chromium.mjs"
+
+await check("Play again goes on by itself, and Shuffle doesn't wait again", async browser => {
+  const window = await browser.open(trio)
+  await window.blink(3, 3, 2)
+  await window.visit("/?crown=1")
+  browser.searchScript = never
+  for (const label of ["Album", "See Trio, 3 stars", "Play again"]) await window.click(label)
+  await window.shows(".request h2", ["Trio"], 10)
+  await window.shows(".tally dd", ["4 of 7", "0", "3"], 0)
+  await window.blink(3, 3, 2)
+  await window.click("Shuffle")
+  await becomes(() => window.letters(".flying"), "BGO", 2)
+})
+
+await check("a link to a crown that can't be made is still refused", async browser => {
+  browser.searchScript = never
+  const window = await browser.open("/?from=WWWWWWW&flock=BOG&to=BBBBBBB")
+  await window.shows(".request h2", ["No. 1 First Light"], 10)
+  assert.match((await window.texts(".toast")).join(), /can't be made from its riverbank/)
+})
