@@ -1,9 +1,11 @@
 // A game in which a turtle blinks to arrange the butterflies on its head.
 import icons { Icon }
+import worker
 import widgets/dialog
 import widgets/shortcuts
 import widgets/toasts
 import widgets/tooltips
+import ./background
 import ./chimes
 import ./controls { Controls }
 import ./field_guide { FieldGuide }
@@ -17,6 +19,9 @@ import ./stage { Stage }
 import ./studio { StudioDialog }
 
 with Copier = BrowserCopier {}
+
+// A worker's script may never come, and only background.run knows when to stop waiting for it.
+claim never uses worker.Workers except [background.run]
 
 view Page() {
   var listener = shortcuts.Listener()
