@@ -3,11 +3,12 @@
 import assert from "node:assert/strict"
 import { becomes, check, trio } from "./support/chromium.mjs"
 
-// This has the worker spend this long on each job that's large enough to hold a riverbank.
+// This has the worker spend this long on each job that has a riverbank in it. The others' bytes
+// are all zero.
 const slowed = (script, seconds) => `
   addEventListener("message", ({ data }) => {
     const until = Date.now() + ${seconds * 1000}
-    if (JSON.stringify(data).length > 100) while (Date.now() < until);
+    if (/:[1-9]/.test(JSON.stringify(data))) while (Date.now() < until);
   });
   ${script}`
 

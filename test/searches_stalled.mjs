@@ -4,8 +4,6 @@
 import { setTimeout as sleep } from "node:timers/promises"
 import { becomes, check, never, trio } from "./support/chromium.mjs"
 
-const statusOf = async window => (await window.texts(".status-line")).join()
-
 await check("the list comes in time, though edits keep starting it afresh", async browser => {
   browser.searchScript = never
   const window = await browser.open("/?crown=1")
@@ -27,7 +25,9 @@ await check("a shuffle comes in time, and then a hint", async browser => {
   await window.click("Shuffle")
   await window.shows(".advice", ["This crown comes from the studio."], 10)
   await window.click("Hint")
-  await becomes(async () => (await statusOf(window)).endsWith("is 1 blink away."), true, 2)
+  const [par] = await window.texts(".tally div:nth-child(3) dd")
+  const distance = async () => /is (\d+) blinks? away/.exec(await window.texts(".status-line"))?.[1]
+  await becomes(distance, par, 2)
 })
 
 await check("a link is tested in time, though requests are dropped after a stall", async browser => {

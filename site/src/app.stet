@@ -20,7 +20,7 @@ import ./studio { StudioDialog }
 
 with Copier = BrowserCopier {}
 
-// A worker's script may never come, and only background.run knows when to stop waiting for it.
+// A worker's script may never come, and only background knows when to stop waiting for it.
 claim never uses worker.Workers except [background.run]
 
 view Page() {
