@@ -208,3 +208,51 @@ test "on a phone, a portrait can be shuffled by touch" {
   tab.tap("Shuffle")
   expect becomes_true(5s, () => flock(tab) == "BGO")
 }
+
+// Turns the wheel over the portrait, from its top, until this part is wholly in view.
+fn can_scroll_to(tab: BrowserTab, part: Str, width: Int, height: Int) -> Bool {
+  tab.scroll_by(css(".portrait"), 0.0, -1000.0)
+  for _ in 0..12 {
+    (frame, box) = (tab.bounding_box(css(".portrait")), tab.bounding_box(part))
+    if box.x >= max(frame.x, 0.0)
+        and box.y >= max(frame.y, 0.0)
+        and box.x + box.width <= min(frame.x + frame.width, F64(width))
+        and box.y + box.height <= min(frame.y + frame.height, F64(height)) {
+      return true
+    }
+
+    tab.scroll_by(css(".portrait"), 0.0, 60.0)
+  }
+
+  false
+}
+
+fn expect_whole_picture(tab: BrowserTab, width: Int, height: Int) {
+  size = "{width} by {height}"
+  picture = tab.bounding_box(css("#portrait"))
+
+  // It hangs at a slant, which makes its box 2.5% wider than it is.
+  expect (size, picture.width / 1.025 >= 150.0) == (size, true)
+  tab.scroll_by(css(".portrait"), 0.0, -1000.0)
+  top = tab.bounding_box(css("#portrait")).y
+  expect (size, top >= max(tab.bounding_box(css(".portrait")).y, 0.0)) == (size, true)
+  parts = [
+    css("#portrait text", text: "★★★"),
+    "Play again",
+    "Shuffle",
+    "Save picture",
+    "Next crown",
+  ]
+  expect (size, parts.filter(part => not can_scroll_to(tab, part, width, height))) == (size, [])
+  expect (size, tab.overflows_horizontally(css(".portrait, .portrait button"))) == (size, false)
+}
+
+test "in a small or zoomed window, the portrait has its picture, and all of it can be reached" {
+  set_time_limit(120s)
+  tab = won("/?crown=1", [3])
+  wait(1s)
+  for (width, height) in [(427, 240), (540, 270), (500, 320), (320, 180)] {
+    tab.resize(width, height)
+    expect_whole_picture(tab, width, height)
+  }
+}
