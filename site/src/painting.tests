@@ -256,3 +256,15 @@ test "in a small or zoomed window, the portrait has its picture, and all of it c
     expect_whole_picture(tab, width, height)
   }
 }
+
+// The sizes take in both sides of each step in the style sheet.
+test "from 320 by 180 up, the picture is 150 pixels wide or more, and nothing is out of reach" {
+  set_time_limit(120s)
+  width = each(320, 559, 560, 1280)
+  tab = won("/?crown=1", [3])
+  wait(1s)
+  for height in [180, 240, 319, 400, 520, 521] {
+    tab.resize(width, height)
+    expect_whole_picture(tab, width, height)
+  }
+}

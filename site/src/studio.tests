@@ -238,3 +238,16 @@ test "a long list is drawn a part at a time, and can be scrolled to its end" {
 
   expect tab.is_visible(last)
 }
+
+test "in a very low window, the studio's drawings are as large as on a phone that's on its side" {
+  set_time_limit(120s)
+  tab = open_studio("/")
+  tab.click(css(".shelf:nth-child(1 of .shelf) .offer:first-child"))
+  wait(1s)
+  for (width, height) in [(560, 320), (560, 240), (427, 240), (320, 180)] {
+    tab.resize(width, height)
+    (perches, sketch) =
+      (tab.bounding_box(css(".perches")), tab.bounding_box(css(".pick form > svg")))
+    expect (height, perches.width >= 210.0, sketch.width >= 85.0) == (height, true, true)
+  }
+}
