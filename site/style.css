@@ -190,7 +190,7 @@ p, figure, dl, dd { margin: 0 }
 .game .portrait { width: min(30rem, 100vw - 24px); padding: 20px; text-align: center }
 .portrait > svg {
   display: block;
-  width: min(100%, (100dvh - 270px) * 700 / 820);
+  width: clamp(160px, (100dvh - 270px) * 700 / 820, 100%);
   margin: 0 auto;
   box-shadow: 0 6px 24px #2f2a2259;
   rotate: -1.2deg;
@@ -246,7 +246,7 @@ p, figure, dl, dd { margin: 0 }
 .bench { flex: 1; min-height: 0; margin: 0; overflow-y: auto }
 
 .riverbank { display: grid; grid-template-columns: repeat(auto-fit, minmax(235px, 1fr)); align-content: start; align-items: center; gap: 12px 20px; padding: var(--edge) }
-.perches { position: relative; max-width: min(340px, 116dvh - 160px); margin: 8px auto 0 }
+.perches { position: relative; max-width: clamp(210px, 116dvh - 160px, 340px); margin: 8px auto 0 }
 .perches > svg { display: block; border-radius: var(--radius) }
 .perches > div { position: absolute; width: 20%; translate: -50% -50% }
 .perches .picker { border-radius: 50%; background: #fffdf4cc }
@@ -289,7 +289,7 @@ p, figure, dl, dd { margin: 0 }
 
 .game .pick { width: min(24rem, 100vw - 24px); padding: 16px }
 .pick form { display: grid; gap: 10px; margin: 0 }
-.pick form > svg { justify-self: center; width: min(100%, 36dvh, 100dvh - 235px) }
+.pick form > svg { justify-self: center; width: clamp(85px, min(36dvh, 100dvh - 235px), 100%) }
 .pick h2 { margin: 0; font-size: 1.4rem; text-align: center; overflow-wrap: anywhere }
 .pick h2 small { color: var(--faded-ink); font-size: 1rem; font-weight: 400; white-space: nowrap }
 
@@ -340,7 +340,7 @@ p, figure, dl, dd { margin: 0 }
 
 @media (max-height: 520px) and (min-width: 560px) {
   .game .portrait { display: grid; grid-template: 1fr auto 1fr / minmax(0, 1fr) 18rem; column-gap: 20px; width: min(40rem, 100vw - 24px); max-width: none }
-  .portrait > svg { grid-row: 1 / -1; align-self: center; width: min(100%, (100dvh - 100px) * 700 / 820) }
+  .portrait > svg { grid-row: 1 / -1; align-self: safe center; width: clamp(160px, (100dvh - 100px) * 700 / 820, 100%) }
   .portrait .verdict { align-self: end; margin: 0 }
   .portrait .choices { align-self: start }
 }

@@ -87,7 +87,14 @@ pub view PortraitDialog(id: CrownId, portrait: Portrait) {
     if not await play.begin_shuffled(id, portrait.title) { @shuffle = :no_other_order }
   }
 
+  // In a small window, the focus would otherwise scroll the picture out of sight.
+  task show_picture_first {
+    await next_draw()
+    Window.scroll("portrait-dialog", 0, 0)
+  }
+
   <dialog.Dialog
+    id="portrait-dialog"
     class="portrait"
     aria-label="Your portrait"
     on.close={play.show(none)}

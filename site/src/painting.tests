@@ -268,3 +268,13 @@ test "from 320 by 180 up, the picture is 150 pixels wide or more, and nothing is
     expect_whole_picture(tab, width, height)
   }
 }
+
+test "in a small window, a portrait opens on its picture, and Enter still goes on" {
+  tab = open_game("/?crown=1")
+  tab.resize(427, 240)
+  hurry_through(tab, [3])
+  wait(2s)
+  expect tab.bounding_box(css("#portrait")).y >= tab.bounding_box(css(".portrait")).y
+  tab.press("enter")
+  expect heading(tab) == "No. 2 The Quarrel"
+}
