@@ -15,8 +15,14 @@ pub fn open_game(address: Str = "/", browser: Str = "tab") -> BrowserTab {
 // minute of saves, and only those in `:unsent` come back, a moment after the page opens.
 pub fn after_a_crash(tab: BrowserTab) -> BrowserTab {
   restarted = open_tab(tab.address(), browser: "after the crash of tab {tab.number}")
-  for key in tab.stored_keys(:unsent) { restarted.store(:unsent, key, tab.stored(:unsent, key)) }
+  put_back_saves(tab, restarted)
   restarted
+}
+
+pub fn put_back_saves(crashed: BrowserTab, restarted: BrowserTab) {
+  for key in crashed.stored_keys(:unsent) {
+    restarted.store(:unsent, key, crashed.stored(:unsent, key))
+  }
 }
 
 // An attribute of each of these groups, or of a part of each, in the order that they're drawn.

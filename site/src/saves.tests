@@ -1,6 +1,8 @@
 import random
-import test_tabs { BrowserTab, css }
-import ./helpers { attributes, crown, follow_link, heading, hurry_through, open_game, tally }
+import test_tabs { BrowserTab, css, wait }
+import ./helpers {
+  attributes, crown, follow_link, heading, hurry_through, open_game, put_back_saves, tally,
+}
 
 with test_tabs
 
@@ -263,4 +265,29 @@ test "a tab that hasn't heard of another's portrait takes it in at its own next 
   for key, text in saved_texts(other) { tab.store(:unsent, key, text, is_heard: false) }
   hurry_through(tab, [3])
   expect totals(tab) == "1 portrait, 3 stars"
+}
+
+fn two_won_and_one_begun() -> BrowserTab {
+  tab = open_game()
+  for _ in 0..2 {
+    hurry_through(tab, [3])
+    tab.click("Next crown")
+  }
+
+  hurry_through(tab, [3])
+  tab
+}
+
+test "after a crash, the bare address comes to the half-made crown, and a link stays on its own" {
+  (address, shown, counts) = each<(Text, Text, List<Text>)>(
+    ("/", "No. 3 Twins", ["6 of 7", "1"]),
+    ("/?crown=1", "No. 1 First Light", ["5 of 7", "0"]),
+  )
+
+  crashed = two_won_and_one_begun()
+  restarted = open_game(address, browser: "restarted")
+  put_back_saves(crashed, restarted)
+  wait(2s)
+  expect heading(restarted) == shown and tally(restarted)[..2] == counts
+  expect restarted.address() == address
 }
