@@ -291,3 +291,55 @@ test "after a crash, the bare address comes to the half-made crown, and a link s
   expect heading(restarted) == shown and tally(restarted)[..2] == counts
   expect restarted.address() == address
 }
+
+test "however it's opened, a page whose saves come back late ends up as if they'd been there" {
+  set_time_limit(120s)
+  crashed = if each(false, true) { open_earlier_version("/") } else { two_won_and_one_begun() }
+  impossible = "/?from=WWWWWWW&flock=BOG&to=BBBBBBB"
+  for address in ["/", "/?crown=0", "/?crown=3", "/?from=W", impossible, shuffled_trio] {
+    for delay in [0s, 1s] {
+      follow_link(crashed, address)
+      restarted = open_game(address, browser: "{address} after {delay}")
+      wait(delay)
+      put_back_saves(crashed, restarted)
+      wait(1s)
+      expect (heading(restarted), tally(restarted), crown(restarted), restarted.address())
+        == (heading(crashed), tally(crashed), crown(crashed), crashed.address())
+      restarted.close()
+    }
+  }
+}
+
+test "saves that come back late don't move a player who has blinked or chosen a crown" {
+  set_time_limit(120s)
+  (controls, pause) = each<(List<Text>, Duration)>(
+    (["Blink"], 0s),
+    (["Blink"], 3s),
+    (["Blink", "Undo"], 0s),
+    (["Album", "Play First Light"], 0s),
+  )
+
+  crashed = two_won_and_one_begun()
+  restarted = open_game(browser: "restarted")
+  for control in controls { restarted.click(control) }
+  wait(pause)
+  put_back_saves(crashed, restarted)
+  wait(3s)
+  expect heading(restarted) == "No. 1 First Light"
+}
+
+test "saves that come back late leave the album open, and the right crown behind it" {
+  crashed = two_won_and_one_begun()
+  restarted = open_game(browser: "restarted")
+  restarted.click("Album")
+  put_back_saves(crashed, restarted)
+  expect restarted.is_visible("2 portraits, 6 stars")
+  restarted.press("escape")
+  expect heading(restarted) == "No. 3 Twins"
+}
+
+test "a crown that's won in another tab doesn't move a page that's already open" {
+  (idle, other) = (open_game(), open_game())
+  hurry_through(other, [3])
+  expect heading(idle) == "No. 1 First Light" and totals(idle) == "1 portrait, 3 stars"
+}
