@@ -39,6 +39,20 @@ pub live is_opening = @overlay is :trial(trial) and trial.is_from_link
 pub var commission =
   numbered(if link.opened() is :numbered(number) { number } else { @album.first_missing(1) })
 
+// Until the player blinks or chooses a crown, it's the page that has picked this one.
+var is_chosen = link.opened() is :numbered(_)
+
+// After a crash, the latest portraits come back a moment after the page opens.
+task pick_again {
+  run while not @is_chosen
+  restart on @album
+
+  if @commission.id is :numbered(number) and saves.was_won_before_opening(number) {
+    @commission = numbered(@album.first_missing(1))
+    resume()
+  }
+}
+
 pub var game = Game.resumed(@commission.request, @kept_route)
 pub var orbit = Orbit { size: @game.bank.flock.size }
 
@@ -108,6 +122,7 @@ pub fn press() {
 
 pub fn blink() {
   if not @can_blink { return }
+  @is_chosen = true
   @scramble = choreograph(@game.bank, @orbit)
   @scramble_time = 0.0
   @lag = 0.0
@@ -161,6 +176,7 @@ pub fn show(overlay: Overlay?) { @overlay = overlay }
 pub fn begin(take commission: Commission) {
   router.replace(link.address(commission.id, commission.title))
   @commission = commission
+  @is_chosen = true
   @overlay = none
   resume()
 }

@@ -33,9 +33,19 @@ var keepsakes = read_all()
 var unsaved = Map<Text, Text?>()
 var has_warned = false
 
+var opened_at = Clock.now()
+
 live other_tabs = storage.watch(prefix, on.outside_change: read_again())
 
 pub live collection = @earlier.adding(@keepsakes.values().sorted_by(keepsake => keepsake.since))
+
+// A crash's portraits come back as another tab's would, so only their dates tell them apart. One
+// that's dated in the future was won before the clock was put back.
+pub fn was_won_before_opening(number: Int) -> Bool {
+  now = Clock.now()
+  older = @keepsakes.values().filter(keepsake => not @opened_at < keepsake.since <= now)
+  @earlier.adding(older).album.portraits.has(number)
+}
 
 // Saves the crown's blinks, and its portrait if it's won.
 pub fn keep(game: Game, commission: Commission) {
