@@ -4,10 +4,11 @@ Butterflies in the Amazon sip turtles' tears for the salt. In this one-button pu
 drinkers off a turtle's eyes and set off a scramble for the seven perches on its head. Time your
 blinks to the circling flock, make the crown that's wanted, and earn a riverbank portrait.
 
-    stet run --watch    # serves it at http://127.0.0.1:8080
-    stet test           # runs the tests, a few of them in Chromium
-    stet prove          # proves the claims
-    stet release        # writes the site to site/dist
+    stet run --watch     # serves it at http://127.0.0.1:8080
+    stet test            # runs the tests, a few of them in Chromium
+    stet test --scripts  # also runs test/, which drives the built site in Chromium
+    stet prove           # proves the claims
+    stet release         # writes the site to site/dist
 
 It's written in Stet, whose pages are experimental. It needs Node 22.15 or later to build, and has
 been tried only in Chromium.
@@ -36,6 +37,21 @@ been tried only in Chromium.
 - A crown that's half made keeps its blinks until you finish it or take them back. You can try
   another, reload or carry on in another tab. Blinks and portraits outlast a crash of the browser.
 
+## Saving
+
+- **A portrait that was earned while the browser could save is never lost or made worse, whatever
+  another tab does.** Nor does playing one crown cost another its blinks, even at the same instant.
+- **Every portrait and half-made crown that an earlier version saved still opens.** So does what a
+  tab with that version goes on to save, though such a tab doesn't see what today's version saves.
+- If the browser can't save a blink or a portrait, the page says so once, and keeps everything until
+  it's closed. Once there's room, the tab's next save keeps all that it has earned, and all that other
+  tabs have. Of two portraits of one crown, the better score stays. Blinks that couldn't be saved give
+  way to any that another tab has saved on that crown since.
+- After a crash, the latest saves come back a moment after the page opens. If the page had picked a
+  crown that turns out to be won, it moves to the first with no portrait. It never does that once the
+  player has blinked or chosen a crown, nor for a crown that another tab has only just won, unless
+  that tab has an earlier version.
+
 ## The studio
 
 - **The riverbank.** The studio opens on the start of the crown being played. Any species can go on
@@ -45,9 +61,13 @@ been tried only in Chromium.
   the fewest blinks. Lowest par comes first, and ties go perch by perch from the left eye, shyer
   species first. It can be narrowed by par, symmetry and the species on any perches. While it's
   being worked out, the studio takes edits and offers nothing from an earlier riverbank.
-- **A studio crown** plays as any other does, and never freezes the page. Its title is plain text,
-  trimmed, cut to 24 characters, and "Studio Crown" if empty. Next crown goes to the first numbered
-  crown with no portrait.
+- **A studio crown** plays as any other does, and on a working connection never freezes the page. Its
+  title is plain text, trimmed, cut to 24 characters, and "Studio Crown" if empty. Next crown goes to
+  the first numbered crown with no portrait.
+- **If the search's script can't be loaded,** or hasn't come in six seconds, the page makes its
+  searches itself, and pauses for them. Later searches don't wait again, and go back to the worker
+  once it has loaded. A search that's only slow is never given up. Either way, no crown is asked for
+  until the page has made it by blinks.
 - **Its link** is `?from=WYWYWYW&flock=BWGBGB&to=YGBBYGY&title=Blue%20Moon`, with the title optional
   and a capital for each color. If `from`, `flock` or `to` is there, `crown` is ignored. No link asks
   for a crown that the page hasn't made by blinks: one that's malformed, or whose crown the studio
@@ -114,13 +134,16 @@ These are proved, for every crown and every flock:
   If any other order can make the crown, Shuffle finds one.
 - Joining an earlier version's album to today's loses no portrait or better score, makes none up, and
   moves none to another number.
+- **Gathering what was saved loses no portrait or better score,** whatever order it's read in. It
+  makes none up, and moves no portrait or blinks to another crown.
 
 Where those proofs stop:
 
 - They're about the rules, and say little of the page. That it gives them the right crown, game and
   pair, and then shows and saves their answers, is only tested. So it's only tested that the page
   saves a crown's blinks, or a studio crown's portrait, under the crown that's being played, and that
-  Shuffle starts from the portrait's own crown and leaves that one's portrait and blinks alone.
+  Shuffle starts from the portrait's own crown and leaves that one's portrait and blinks alone. That
+  no save writes over another crown's, or over another score, is only tested too.
 - They take the game's settings on trust: each species' boldness, letter and order of perches, and
   that a studio flock has three to seven fliers. Tests spell those out.
 - A blink is proved to finish without an error. So is a series of blinks, unless it's long enough to
@@ -136,14 +159,18 @@ These are only tested, too:
 - That a number always gives the same crown. Tests pin crowns 1 to 100, 1,000 and 1,000,000,000, and
   open two of them in the page itself.
 - That a wild crown takes at least three blinks, which is tested for numbers 13 to 40.
-- That blinks and portraits reach the browser's storage and come back, after a reload or a simulated
-  crash, and in a second tab.
+- That blinks and portraits reach the browser's storage and come back, after a reload, a crash or a
+  failed save, and when two tabs save at once. Scripts try the crash and the two tabs in Chromium.
+- That every search answers within ten seconds on a stalled connection, and that a slow one stays in
+  its worker.
 - That the request, the turtle and the buttons are all in view, at about a hundred sizes of window
   from 320 by 568, or 560 by 320. A smaller one may have to be scrolled.
 - That what earlier versions saved still opens.
 - That Shuffle takes the portrait's title, and that every ring that can make the crown comes up. No
   proof or test checks that they come up equally often.
-- Which crown the bare address and Next crown open.
+- Which crown the bare address and Next crown open, after a crash too.
+- That a portrait's picture is at least 150 pixels wide, and that all of it and its four buttons can be
+  scrolled to, at about thirty sizes from 320 by 180.
 - That a portrait's four buttons are in view, at about fifty sizes from 320 by 568, or 560 by 320, and
   that Shuffle works by keyboard or by touch.
 - Finding a link's parts in the address, writing links, and tidying titles.
@@ -169,7 +196,8 @@ The sound is tested only for not breaking the game. Nothing checks how it sounds
   counts, and is saved, once its scramble is over.
 - Holding a key down makes just one blink.
 - Play again takes up a replay that was left half made. Two tabs on one crown follow each other.
-- If the browser can't save, the page says so once, and keeps everything until it's closed.
+- If the browser can't save the choice of Sound, that has a notice of its own.
+- In a window that's too small for all of a portrait, it opens on the picture.
 - The flock begins held for anyone whose device asks for less motion.
 - A link can name crowns up to 1,000,000,000. After that one comes the first that has no portrait.
 - A new flier is a White at the end of the flock, and Remove a flier takes the last. The studio's
@@ -181,8 +209,7 @@ The sound is tested only for not breaking the game. Nothing checks how it sounds
   portrait too, the album shows that, and Play again takes up the blinks.
 - No crown is shown while a link is being tested. A bad link stays in the address, so that it can be
   mended, and its notice stays until it's dismissed.
-- A studio crown's hint or warning comes when its search is over, which can take a moment. If the
-  worker can't be loaded, as when the connection has gone, the page searches by itself, and pauses.
+- A studio crown's hint or warning comes when its search is over, which can take a moment.
 - Each ring that Shuffle can offer is as likely as the next, even one that has been played before. It
   always writes a ring the same way, with shyer fliers as early as they can be.
 - The portrait stays open while Shuffle is searching, and leaving it calls the shuffle off.
@@ -194,18 +221,19 @@ It's all in site/src.
 
 | For | Files |
 |-|-|
-| The rules, with no vars or views | species, scramble, riverbank, request, game, album, unfinished, design, studio_album |
+| The rules, with no vars or views | species, scramble, riverbank, request, game, album, unfinished, design, studio_album, keepsake |
 | Making and solving crowns | commissions, wild, search, outlook, catalog, shuffle |
 | Why the searches miss nothing | proofs/search, proofs/survey, proofs/shuffle |
 | Positions, flights and sentences | layout, dance, words |
-| The state, the address, the worker and the sound | play, workbench, link, background, chimes |
+| The state, storage, the address, the worker and the sound | play, workbench, saves, link, background, chimes |
 | The views | app, stage, controls, notebook, field_guide, painting, gallery, help, sharing |
 | The studio's views | studio, listing, picker |
 | The drawings | turtle, butterfly, scenery |
 
-It uses Stet's look, icons, dialog, menus, shortcuts, tooltips and toasts. Toasts are only for links,
-since every other message is about the current position and should last just as long, which a status
-line does. It leaves out extra/undo, since the game's claim has to cover every position that Undo can
-bring back, and so they're kept in its own type. It leaves out extra/data_table, since the studio's
-list is a grid of sketches in one order, and extra/sortable, since a flier is set in its place and
-never moved.
+It uses Stet's look, icons, dialog, menus, shortcuts, tooltips and toasts. Toasts are only for links and
+failed saves, since every other message is about the current position and should last just as long,
+which a status line does. It leaves out extra/undo, since the game's claim has to cover every position
+that Undo can bring back, and so they're kept in its own type. It leaves out extra/data_table, since the
+studio's list is a grid of sketches in one order, and extra/sortable, since a flier is set in its place
+and never moved. It leaves out storage.records, which loads after the page has opened and saves a moment
+late, so that the first crown would have to wait, and the browser might ask before a tab is closed.

@@ -12,6 +12,7 @@ import ./unfinished { Unfinished }
 pub type Deed = won(Portrait) | blinked(HalfMade, replaces: List<Size>)
 pub Deed is Json
 
+// `since` is when the portrait was won, or the blinks were begun.
 pub type Keepsake { pub readonly crown: CrownId, pub readonly deed: Deed, pub since: Moment }
   // A numbered crown's portrait has that number, and a studio crown's has none.
   claim if @deed is :won(portrait) { portrait.number == @crown.number() }
