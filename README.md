@@ -202,8 +202,8 @@ The sound is tested only for not breaking the game. Nothing checks how it sounds
 - A link can name crowns up to 1,000,000,000. After that one comes the first that has no portrait.
 - A new flier is a White at the end of the flock, and Remove a flier takes the last. The studio's
   filters last until it's closed. Beginning the same crown again keeps its edits.
-- A title's characters are counted as a reader sees them, so an emoji is one. Control codes become
-  spaces. A long title is written smaller on its portrait.
+- A title's characters are counted as a reader sees them, so an emoji is one. Control codes below
+  U+0020 become spaces. A long title is written smaller on its portrait.
 - The portrait that's shown on winning is of that attempt, with its own score and title, and the album
   has the best. A half-made studio crown has the title that it was last played under. If it has a
   portrait too, the album shows that, and Play again takes up the blinks.
@@ -214,6 +214,14 @@ The sound is tested only for not breaking the game. Nothing checks how it sounds
   always writes a ring the same way, with shyer fliers as early as they can be.
 - The portrait stays open while Shuffle is searching, and leaving it calls the shuffle off.
 - The higher a studio crown's par, the later in the day it's set.
+
+## Known limits
+
+- Some control codes, such as U+007F and U+0092, stay in a title and are drawn as boxes.
+- A right-to-left title has its closing "!" at the wrong end. Joined emoji are drawn very small on a
+  portrait, and a title of only a zero-width space is blank.
+- With dark high-contrast colors, Sound can hardly be seen, and the boldness dots are all empty.
+- A crown and its shuffles look the same in the album.
 
 ## The code
 
