@@ -101,6 +101,31 @@ pub fn win_with(tab: BrowserTab, route: [Int]) {
 
 pub fn heading(tab: BrowserTab) -> Text { tab.texts(css(".request h2")).join("") }
 
+// The album's totals, and the labels of its numbered portraits and of all its studio crowns.
+pub data ShownAlbum { totals: Text, numbered: List<Text>, studio: List<Text> }
+
+// Reads an album that's already open.
+pub fn read_album(tab: BrowserTab) -> ShownAlbum {
+  expect tab.is_visible(css("dialog.album"))
+  ShownAlbum {
+    totals: tab.texts(css(".album header p")).join(""),
+    numbered: tile_labels(tab, ".album > .tiles", ".earned"),
+    studio: tile_labels(tab, ".studio-crowns", ".tile"),
+  }
+}
+
+fn tile_labels(tab: BrowserTab, section: Str, kind: Str) -> List<Text> {
+  List.filled_by(
+    tab.count(css("{section} {kind}")),
+    at => tab.name_of(css("{section} :nth-child({at + 1} of {kind})")),
+  )
+}
+
+pub fn open_album(tab: BrowserTab) -> ShownAlbum {
+  tab.click("Album")
+  read_album(tab)
+}
+
 // A studio crown is tested before it's played.
 pub fn finish_trial(tab: BrowserTab) {
   expect becomes_true(5s, () => tab.count(css(".trial")) == 0)
@@ -127,6 +152,10 @@ pub fn hurry_through(tab: BrowserTab, route: [Int]) {
   wait(1s)
 }
 
+pub const untitled_trio = "/?from=WWWWWWW&flock=BOG&to=BWWGWWO"
+pub const trio = untitled_trio + "&title=Trio"
+pub const trio_route: List<Int> = [2, 2, 1]
+pub const shuffled_trio = "/?from=WWWWWWW&flock=BGO&to=BWWGWWO"
 pub const blue_moon = "/?from=WYWYWYW&flock=BWGBGB&to=YGBBYGY"
 pub const blue_moon_route: List<Int> = [2, 5, 4, 5, 4, 4, 5]
 pub const copy_of_first_light = "/?from=WYWYWYW&flock=YWYBOW&to=BYWYWYO"

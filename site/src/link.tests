@@ -1,8 +1,9 @@
 import test_tabs { css, wait }
 import ./helpers {
   after_a_crash, blue_moon, blue_moon_route, closest, copy_of_first_light, crown, finish_trial,
-  flock, follow_link, heading, hurry_through, open_game, open_link, sketch, tally,
+  flock, follow_link, heading, hurry_through, open_album, open_game, open_link, sketch, tally,
 }
+import ./old_texts { old_album_key, old_blinks, old_blinks_key }
 
 with test_tabs
 
@@ -17,8 +18,7 @@ test "a link opens its studio crown, whose portrait counts in the album" {
   expect heading(tab) == "Blue Moon" and tab.address() == blue_moon + "&title=Blue%20Moon"
   restarted = after_a_crash(tab)
   finish_trial(restarted)
-  restarted.click("Album")
-  expect restarted.is_visible("1 portrait, 3 stars")
+  expect open_album(restarted).totals == "1 portrait, 3 stars"
 }
 
 test "no crown is shown or played while a link is being tested" {
@@ -36,14 +36,13 @@ test "a copy of crown 1 isn't crown 1, even with its number in the link" {
   hurry_through(tab, [3])
   tab.click("Next crown")
   expect heading(tab) == "No. 1 First Light" and tab.address() == "/?crown=1"
-  tab.click("Album")
-  expect tab.is_visible("Play First Light") and tab.is_visible("1 portrait, 3 stars")
+  expect open_album(tab).totals == "1 portrait, 3 stars" and tab.is_visible("Play First Light")
 }
 
 test "a studio crown has its own blinks, and leaves what earlier versions read alone" {
   tab = open_game("/?crown=1")
-  saved = `{"routes":[[1,[0]]]}`
-  tab.store(:unsent, "crown-of-butterflies.unfinished", saved)
+  saved = old_blinks(1, [0])
+  tab.store(:unsent, old_blinks_key, saved)
   follow_link(tab, copy_of_first_light)
   expect tally(tab)[1] == "0"
   hurry_through(tab, [4])
@@ -51,8 +50,8 @@ test "a studio crown has its own blinks, and leaves what earlier versions read a
   expect tally(tab)[1] == "1" and crown(tab) == "WYWYWYO"
   tab.click("Undo")
   hurry_through(tab, [3])
-  expect tab.stored(:unsent, "crown-of-butterflies.unfinished") == saved
-  expect tab.stored(:unsent, "crown-of-butterflies.album") is none
+  expect tab.stored(:unsent, old_blinks_key) == saved
+  expect tab.stored(:unsent, old_album_key) is none
   tab.click("Next crown")
   expect tally(tab)[1] == "1" and crown(tab) == "YYWYWYW"
 }

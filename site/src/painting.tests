@@ -1,14 +1,11 @@
 import test_tabs { BrowserTab, becomes_true, css, open_blank_tab, wait }
 import ./helpers {
-  crown, finish_scramble, finish_trial, flock, follow_link, heading, hurry_through, open_game,
-  open_link, sketch, tally,
+  crown, finish_scramble, finish_trial, flock, follow_link, heading, hurry_through, open_album,
+  open_game, open_link, shuffled_trio, sketch, tally, trio, trio_route,
 }
-
 import ./wild
 
 with test_tabs
-
-const trio = "/?from=WWWWWWW&flock=BOG&to=BWWGWWO&title=Trio"
 
 fn won(address: Str, route: [Int]) -> BrowserTab {
   tab = open_link(address)
@@ -29,20 +26,19 @@ fn shuffle_from_album(tab: BrowserTab, title: Str) {
 fn remark(tab: BrowserTab) -> Text { tab.texts(css(".portrait [role=status]")).join("") }
 
 test "a shuffled crown has its own link and portrait, and can be shuffled in turn" {
-  tab = won(trio, [2, 2, 1])
+  tab = won(trio, trio_route)
   expect tab.is_focused("Next crown") and remark(tab) == ""
   shuffle(tab)
-  expect tab.address() == "/?from=WWWWWWW&flock=BGO&to=BWWGWWO&title=Trio"
+  expect tab.address() == shuffled_trio + "&title=Trio"
   expect heading(tab) == "Trio" and tally(tab)[1..] == ["0", "3"]
   hurry_through(tab, [0, 0, 2])
   shuffle(tab)
   expect flock(tab) == "BOG" and tab.address() == trio
-  tab.click("Album")
-  expect tab.is_visible("2 portraits, 6 stars")
+  expect open_album(tab).totals == "2 portraits, 6 stars"
 }
 
 test "a shuffle that comes to a half-made crown brings its blinks back" {
-  tab = won(trio, [2, 2, 1])
+  tab = won(trio, trio_route)
   shuffle(tab)
   hurry_through(tab, [0])
   if each(false, true) { tab.visit("/") }
@@ -75,8 +71,8 @@ test "a numbered crown's shuffles are studio crowns, in more than one order" {
   tab.reload()
   finish_trial(tab)
   expect flock(tab) == before and heading(tab) == "Emerald Wings"
-  tab.click("Album")
-  expect tab.is_visible("See Emerald Wings, 3 stars") and tab.is_visible("1 portrait, 3 stars")
+  expect open_album(tab).totals == "1 portrait, 3 stars"
+    and tab.is_visible("See Emerald Wings, 3 stars")
 }
 
 test "if there's no other order, the portrait says so, and nothing changes" {
@@ -123,9 +119,9 @@ test "a crown keeps its own blinks when it's shuffled, and its shuffle is played
 }
 
 test "a shuffle has the title of the portrait that's shown, whichever crown is being played" {
-  tab = won(trio, [2, 2, 1])
+  tab = won(trio, trio_route)
   follow_link(tab, trio.replace("Trio", "Other"))
-  hurry_through(tab, [2, 2, 1])
+  hurry_through(tab, trio_route)
   shuffle(tab)
   expect heading(tab) == "Other"
   shuffle_from_album(tab, "Trio")
@@ -142,7 +138,7 @@ test "a wild crown can be shuffled" {
 test "leaving the portrait calls off a shuffle that's still being looked for" {
   (control, left_on) =
     each(("", "Trio"), ("Play again", "Trio"), ("Next crown", "No. 1 First Light"))
-  tab = won(trio, [2, 2, 1])
+  tab = won(trio, trio_route)
   tab.click("Shuffle")
   expect remark(tab) == "Looking for another order…"
   if control.is_empty() { tab.press("escape") } else { tab.click(control) }
@@ -152,7 +148,7 @@ test "leaving the portrait calls off a shuffle that's still being looked for" {
 
 test "Shuffle works from the keyboard, and a key that's held on it does nothing more" {
   key = each("enter", "space")
-  tab = won(trio, [2, 2, 1])
+  tab = won(trio, trio_route)
   for _ in 0..2 { tab.press("shift+tab") }
   expect tab.is_focused("Shuffle")
   tab.key_down(key)

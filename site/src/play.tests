@@ -3,7 +3,7 @@ import test_tabs { BrowserTab, css, wait }
 import ./commissions { commissions }
 import ./helpers {
   after_a_crash, blink_at, closest, copy_of_first_light, crown, finish_scramble, flock, heading,
-  hurry_through, open_game, open_link, skip_to, tally, win_with,
+  hurry_through, open_game, open_link, read_album, skip_to, tally, untitled_trio, win_with,
 }
 import ./riverbank { Riverbank }
 
@@ -34,7 +34,7 @@ test "the portrait doesn't replace an album that was opened just after the winni
   blink_at(tab, 3)
   tab.click("Album")
   wait(2s)
-  expect tab.is_visible("1 portrait, 3 stars")
+  expect read_album(tab).totals == "1 portrait, 3 stars"
 }
 
 test "the flock waits while the tab is hidden" {
@@ -223,11 +223,11 @@ test "when nothing can be saved, blinks and portraits still last for the visit" 
   for control in ["Album", "Play Twins", "Album", "Play The Quarrel"] { tab.click(control) }
   win_with(tab, [3])
   for control in ["Next crown", "Album"] { tab.click(control) }
-  expect tab.is_visible("2 portraits, 5 stars")
+  expect read_album(tab).totals == "2 portraits, 5 stars"
 }
 
 test "a studio crown gets hints, and one that's asked for during the search comes when it's over" {
-  tab = open_link("/?from=WWWWWWW&flock=BOG&to=BWWGWWO")
+  tab = open_link(untitled_trio)
   hurry_through(tab, [0, 2])
   for control in ["Undo", "Hint"] { tab.click(control) }
   expect helpers.status(tab) == "Looking for the best pair…" and tab.count(css(".star")) == 0

@@ -1,15 +1,12 @@
 import random
 import test_tabs { BrowserTab, css, wait }
 import ./helpers {
-  attributes, crown, follow_link, heading, hurry_through, open_game, put_back_saves, tally,
+  crown, follow_link, heading, hurry_through, open_album, open_game, put_back_saves, read_album,
+  shuffled_trio, tally,
 }
+import ./old_texts { old_blinks, old_blinks_key, open_earlier_version }
 
 with test_tabs
-
-fn totals(tab: BrowserTab) -> Text {
-  tab.click("Album")
-  tab.texts(css(".album header p")).join("")
-}
 
 test "after a save has failed and another tab has saved, the next save keeps both tabs' portraits" {
   set_time_limit(120s)
@@ -27,7 +24,7 @@ test "after a save has failed and another tab has saved, the next save keeps bot
   first.click("Next crown")
   hurry_through(first, [5, 3, 2])
   first.reload()
-  expect totals(first) == "4 portraits, 12 stars"
+  expect open_album(first).totals == "4 portraits, 12 stars"
 }
 
 // Each is won by [3] for three stars, or by [0, 3] for two.
@@ -106,57 +103,16 @@ test "whatever two tabs do, unseen by each other or with no room, every best sco
       expect (goal, tally(tabs[1])[1]) == (goal, "{count}")
     }
 
-    tabs[1].click("Album")
+    shown = open_album(tabs[1])
     earned = Goal.all.filter(goal => (stars.get(goal) else 0) > 0)
-    expect portraits(tabs[1]).sorted()
+    expect (shown.numbered + shown.studio.filter(label => label.starts_with("See "))).sorted()
       == earned.map(goal => "See {goal.title}, {stars[goal]} stars").sorted()
   }
 }
 
-// The album's portraits, with the numbered crowns' first.
-fn portraits(tab: BrowserTab) -> List<Text> {
-  attributes(tab, ".album > .tiles .earned", "aria-label")
-    + attributes(tab, ".studio-crowns .earned", "aria-label")
-}
-
-// As the version before keepsakes saved it, after crown 1 and Trio were won, with one blink made on
-// crown 3 and one on Trio's shuffle.
-fn open_earlier_version(address: Str) -> BrowserTab {
-  start = `{"start":{"crown":["white","white","white","white","white","white","white"],"flock":`
-  wanted = `["morpho","white","white","malachite","white","white","julia"]`
-  tab = open_game()
-  tab.store(
-    :unsent,
-    "crown-of-butterflies.album",
-    `{"portraits":[[1,{"number":1,"title":"First Light","light":"dawn","crown":`
-      + `["morpho","sulphur","white","sulphur","white","sulphur","julia"],"blinks":1,"par":1}]]}`,
-  )
-  tab.store(
-    :unsent,
-    "crown-of-butterflies.studio",
-    `{"portraits":[[`
-      + start
-      + `["morpho","julia","malachite"]},"wanted":`
-      + wanted
-      + `},{"title":"Trio","light":"noon","crown":`
-      + wanted
-      + `,"blinks":3,"par":3}]],`
-      + `"half_made":[[`
-      + start
-      + `["morpho","malachite","julia"]},"wanted":`
-      + wanted
-      + `},{"title":"Trio","route":[0]}]]}`,
-  )
-  tab.store(:unsent, "crown-of-butterflies.unfinished", `{"routes":[[3,[3]]]}`)
-  follow_link(tab, address)
-  tab
-}
-
-const shuffled_trio = "/?from=WWWWWWW&flock=BGO&to=BWWGWWO"
-
 test "the portraits and half-made crowns that an earlier version saved still open" {
   tab = open_earlier_version("/")
-  expect heading(tab) == "No. 2 The Quarrel" and totals(tab) == "2 portraits, 6 stars"
+  expect heading(tab) == "No. 2 The Quarrel" and open_album(tab).totals == "2 portraits, 6 stars"
   expect tab.is_visible("See Trio, 3 stars") and tab.is_visible("Play Trio, half made")
   tab.click("Play Twins")
   expect tally(tab)[..2] == ["6 of 7", "1"]
@@ -176,7 +132,7 @@ test "blinks that an earlier version saved can be added to, taken back or finish
 test "blinks still arrive from a tab that has an earlier version" {
   tab = open_earlier_version("/?crown=3")
   tab.click("Undo")
-  tab.store(:unsent, "crown-of-butterflies.unfinished", `{"routes":[[3,[3,0]]]}`)
+  tab.store(:unsent, old_blinks_key, old_blinks(3, [3, 0]))
   expect tally(tab)[1] == "2"
   tab.click("Undo")
   tab.reload()
@@ -204,7 +160,7 @@ test "any save brings a portrait that couldn't be saved with it" {
   tab.set_storage_full(false)
   if each(false, true) { tab.click("Sound") } else { hurry_through(tab, [0]) }
   tab.reload()
-  expect totals(tab) == "1 portrait, 3 stars"
+  expect open_album(tab).totals == "1 portrait, 3 stars"
 }
 
 test "the page says once that it can't save, and again only if it has saved in between" {
@@ -229,11 +185,11 @@ test "a keepsake that can't be read counts as empty, and costs no other" {
   hurry_through(tab, [3])
   tab.store(:unsent, key, `{"crown": 7`)
   tab.visit("/")
-  expect heading(tab) == "No. 1 First Light" and totals(tab) == "1 portrait, 3 stars"
+  expect heading(tab) == "No. 1 First Light" and open_album(tab).totals == "1 portrait, 3 stars"
   tab.press("escape")
   hurry_through(tab, [3])
   tab.reload()
-  expect totals(tab) == "2 portraits, 6 stars"
+  expect open_album(tab).totals == "2 portraits, 6 stars"
 }
 
 test "the album has studio crowns in the order that they were first won or begun" {
@@ -250,8 +206,7 @@ test "the album has studio crowns in the order that they were first won or begun
   }
 
   tab.visit("/")
-  tab.click("Album")
-  expect attributes(tab, ".studio-crowns .tile", "aria-label") == [
+  expect open_album(tab).studio == [
     "See YWYBOW, 3 stars",
     "See WWYBOW, 3 stars",
     "Play YYYBOW, half made",
@@ -264,7 +219,7 @@ test "a tab that hasn't heard of another's portrait takes it in at its own next 
   hurry_through(other, [3])
   for key, text in saved_texts(other) { tab.store(:unsent, key, text, is_heard: false) }
   hurry_through(tab, [3])
-  expect totals(tab) == "1 portrait, 3 stars"
+  expect open_album(tab).totals == "1 portrait, 3 stars"
 }
 
 fn two_won_and_one_begun() -> BrowserTab {
@@ -333,7 +288,7 @@ test "saves that come back late leave the album open, and the right crown behind
   restarted = open_game(browser: "restarted")
   restarted.click("Album")
   put_back_saves(crashed, restarted)
-  expect restarted.is_visible("2 portraits, 6 stars")
+  expect read_album(restarted).totals == "2 portraits, 6 stars"
   restarted.press("escape")
   expect heading(restarted) == "No. 3 Twins"
 }
@@ -341,5 +296,5 @@ test "saves that come back late leave the album open, and the right crown behind
 test "a crown that's won in another tab doesn't move a page that's already open" {
   (idle, other) = (open_game(), open_game())
   hurry_through(other, [3])
-  expect heading(idle) == "No. 1 First Light" and totals(idle) == "1 portrait, 3 stars"
+  expect heading(idle) == "No. 1 First Light" and open_album(idle).totals == "1 portrait, 3 stars"
 }
