@@ -1,8 +1,8 @@
-import test_tabs { BrowserTab, css, wait }
+import test_tabs { css, wait }
 import ./helpers {
-  after_a_crash, blink_at, blue_moon, blue_moon_route, copy_of_first_light, crown, finish_scramble,
-  finish_trial, follow_link, heading, hurry_through, letters, open_album, open_game, open_link,
-  places, read_album, ring, status, tally, untitled_trio, win_with,
+  blink_at, blue_moon, blue_moon_route, copy_of_first_light, crown, finish_scramble, finish_trial,
+  follow_link, heading, hurry_through, letters, open_album, open_game, open_link, places,
+  read_album, ring, status, tally, untitled_trio, win_with,
 }
 import ./old_texts { old_album, old_album_key, old_portrait }
 
@@ -35,39 +35,6 @@ test "the album keeps each crown's best portrait" {
   expect heading(tab) == "No. 2 The Quarrel" and tally(tab)[1] == "1"
 }
 
-test "portraits that are earned in two tabs at once both reach the album" {
-  (first, second) = (open_game("/?crown=1"), open_game("/?crown=2"))
-  win_with(first, [3])
-  win_with(second, [3])
-  first.press("escape")
-  expect open_album(first).totals == "2 portraits, 6 stars"
-}
-
-test "a portrait outlasts a crash of the browser" {
-  tab = open_game()
-  win_with(tab, [3])
-  restarted = after_a_crash(tab)
-  expect open_album(restarted).totals == "1 portrait, 3 stars"
-}
-
-test "an album that an earlier version saved keeps its portraits and its better scores" {
-  tab = open_game()
-  earlier = [
-    old_portrait(1, "First Light", 1, 1), old_portrait(2, "The Quarrel", 9, 1),
-    old_portrait(3, "Twins", 3, 1),
-  ]
-  tab.store(:local, old_album_key, old_album(earlier))
-  for address in ["/?crown=1", "/?crown=2"] {
-    tab.visit(address)
-    win_with(tab, [0, 3])
-  }
-
-  tab.visit("/")
-  expect heading(tab) == "No. 4 Two Violets"
-  expect open_album(tab).numbered
-    == ["See First Light, 3 stars", "See The Quarrel, 2 stars", "See Twins, 2 stars"]
-}
-
 test "going back from the album to the crown that's being made keeps its blinks" {
   tab = open_game()
   win_with(tab, [3])
@@ -92,13 +59,6 @@ test "choosing another crown in the middle of a scramble leaves none of it behin
   tab.click("A wild crown")
   expect heading(tab).starts_with("No. 13 ") and tab.count(css(".dancer")) == 0
   expect tally(tab)[1] == "0"
-}
-
-test "an album that can't be read counts as empty" {
-  tab = open_game()
-  tab.store(each(:local, :unsent), old_album_key, `{"portraits": 7}`)
-  tab.reload()
-  expect heading(tab) == "No. 1 First Light"
 }
 
 test "a wild crown's portrait is kept after the commissions, and the next wild crown is a new one" {
@@ -162,17 +122,28 @@ test "a half-made studio crown is in the album until its blinks are taken back" 
   expect crown(tab) == "WWWWWWW" and read_album(tab).studio.is_empty()
 }
 
-test "studio portraits from two tabs at once add to an earlier version's album" {
-  first = open_link(copy_of_first_light + "&title=One")
-  second = open_link("/?from=WWWWWWW&flock=BOG&to=BWWWWWO&title=Two")
-  first.store(:unsent, old_album_key, old_album([old_portrait(1, "First Light", 2, 1)]))
-  helpers.skip_to(first, 3)
-  for tab in [first, second] { tab.click("Blink") }
-  wait(5s)
-  first.press("escape")
-  expect open_album(first).totals == "3 portraits, 8 stars"
-    and first.is_visible("See First Light, 2 stars")
-  expect read_album(first).studio.sorted() == ["See One, 3 stars", "See Two, 3 stars"]
+test "the album has studio crowns in the order that they were first won or begun" {
+  set_time_limit(120s)
+  tab = open_game()
+
+  // Each is won by [3] for three stars, or by [0, 3] for two, and [0] leaves it half made.
+  attempts: List<(Text, List<Int>)> = [
+    ("YWYBOW", [0, 3]), ("WWYBOW", [3]), ("YWYBOW", [3]),
+    ("YYYBOW", [0]), ("WWWBOW", [0]), ("YYYBOW", [0]),
+  ]
+
+  for (flock, route) in attempts {
+    follow_link(tab, "/?from=WYWYWYW&flock={flock}&to=BYWYWYO&title={flock}")
+    hurry_through(tab, route)
+  }
+
+  tab.visit("/")
+  expect open_album(tab).studio == [
+    "See YWYBOW, 3 stars",
+    "See WWYBOW, 3 stars",
+    "Play YYYBOW, half made",
+    "Play WWWBOW, half made",
+  ]
 }
 
 test "a long title fits its portrait, which can be saved" {

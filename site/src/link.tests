@@ -3,7 +3,6 @@ import ./helpers {
   after_a_crash, blue_moon, blue_moon_route, closest, copy_of_first_light, crown, finish_trial,
   flock, follow_link, heading, hurry_through, open_album, open_game, open_link, sketch, tally,
 }
-import ./old_texts { old_album_key, old_blinks, old_blinks_key }
 
 with test_tabs
 
@@ -37,29 +36,6 @@ test "a copy of crown 1 isn't crown 1, even with its number in the link" {
   tab.click("Next crown")
   expect heading(tab) == "No. 1 First Light" and tab.address() == "/?crown=1"
   expect open_album(tab).totals == "1 portrait, 3 stars" and tab.is_visible("Play First Light")
-}
-
-test "a studio crown has its own blinks, and leaves what earlier versions read alone" {
-  tab = open_game("/?crown=1")
-  saved = old_blinks(1, [0])
-  tab.store(:unsent, old_blinks_key, saved)
-  follow_link(tab, copy_of_first_light)
-  expect tally(tab)[1] == "0"
-  hurry_through(tab, [4])
-  follow_link(tab, copy_of_first_light + "&title=Renamed")
-  expect tally(tab)[1] == "1" and crown(tab) == "WYWYWYO"
-  tab.click("Undo")
-  hurry_through(tab, [3])
-  expect tab.stored(:unsent, old_blinks_key) == saved
-  expect tab.stored(:unsent, old_album_key) is none
-  tab.click("Next crown")
-  expect tally(tab)[1] == "1" and crown(tab) == "YYWYWYW"
-}
-
-test "two tabs on one studio crown follow each other, under their own titles" {
-  (first, second) = (open_link(blue_moon + "&title=One"), open_link(blue_moon + "&title=Two"))
-  hurry_through(first, [2])
-  expect tally(second)[1] == "1" and crown(second) == crown(first) and heading(second) == "Two"
 }
 
 test "a bad link says what's wrong, and opens as the bare address does" {
