@@ -1,8 +1,5 @@
 import test_tabs { becomes_true, css, open_tab, wait }
-import ./helpers {
-  blink_at, closest, crown, finish_scramble, flock, heading, letters, open_game, sketch, skip_to,
-  status, tally, win_with,
-}
+import ./helpers { blink_at, closest, crown, finish_scramble, flock, heading, letters, open_game, sketch, status, tally, win_with }
 import ./wild { numbered }
 
 with test_tabs
@@ -176,17 +173,6 @@ test "a portrait that has been closed stays closed" {
   for key in ["space", "escape"] { tab.press(key) }
   wait(2s)
   expect tab.count(css("dialog")) == 0
-}
-
-test "a Space that's still held from the winning blink doesn't skip the portrait" {
-  tab = open_game()
-  skip_to(tab, 3)
-  tab.key_down("space")
-  finish_scramble(tab)
-  wait(1s)
-  tab.key_repeat("space")
-  tab.key_up("space")
-  expect heading(tab) == "No. 1 First Light" and tab.count(css("dialog.portrait")) == 1
 }
 
 test "the saved picture is a whole SVG file of the crown" {

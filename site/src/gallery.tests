@@ -1,9 +1,5 @@
 import test_tabs { css, wait }
-import ./helpers {
-  blink_at, blue_moon, blue_moon_route, copy_of_first_light, crown, finish_scramble, finish_trial,
-  follow_link, heading, hurry_through, letters, open_album, open_game, open_link, places,
-  read_album, ring, status, tally, untitled_trio, win_with,
-}
+import ./helpers { blink_at, blue_moon, blue_moon_route, copy_of_first_light, crown, finish_scramble, finish_trial, follow_link, heading, hurry_through, letters, open_album, open_game, open_link, places, read_album, ring, status, tally, untitled_trio, win_with }
 import ./old_texts { old_album, old_album_key, old_portrait }
 
 with test_tabs

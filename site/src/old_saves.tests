@@ -1,11 +1,6 @@
 import test_tabs
-import ./helpers {
-  copy_of_first_light, crown, follow_link, heading, hurry_through, open_album, open_game,
-  shuffled_trio, tally, win_with,
-}
-import ./old_texts {
-  old_album, old_album_key, old_blinks, old_blinks_key, old_portrait, open_earlier_version,
-}
+import ./helpers { copy_of_first_light, crown, follow_link, heading, hurry_through, open_album, open_game, shuffled_trio, tally, win_with }
+import ./old_texts { old_album, old_album_key, old_blinks, old_blinks_key, old_portrait, open_earlier_version }
 
 with test_tabs
 

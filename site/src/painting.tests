@@ -1,8 +1,5 @@
 import test_tabs { BrowserTab, becomes_true, css, open_blank_tab, wait }
-import ./helpers {
-  crown, finish_scramble, finish_trial, flock, follow_link, heading, hurry_through, open_album,
-  open_game, open_link, shuffled_trio, sketch, tally, trio, trio_route,
-}
+import ./helpers { crown, finish_scramble, finish_trial, flock, follow_link, heading, hurry_through, open_album, open_game, open_link, shuffled_trio, sketch, tally, trio, trio_route }
 import ./wild
 
 with test_tabs

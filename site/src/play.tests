@@ -44,23 +44,24 @@ test "the flock waits while the tab is hidden" {
   expect closest(tab) == "YW"
 }
 
-test "holding Space down blinks only once" {
-  tab = open_game()
-  tab.key_down("space")
-  finish_scramble(tab)
-  tab.key_repeat("space")
-  finish_scramble(tab)
-  expect tally(tab)[1] == "1"
-}
-
 test "a key that's held down makes one blink, whether or not it wins, and does nothing more" {
-  (key, is_on_button) = each(("space", false), ("space", true), ("enter", true))
+  set_time_limit(120s)
+
+  // After a pause, the key's first repeat comes when the scramble is over and any portrait is open.
+  (key, is_on_button, is_flock_held, pause) = each(
+    ("space", false, true, 0s),
+    ("space", true, true, 0s),
+    ("enter", true, true, 0s),
+    ("space", false, false, 4s),
+  )
+
   (place, portraits) = each((0, 0), (3, 1))
   tab = open_game()
-  tab.press("f")
+  if is_flock_held { tab.press("f") }
   skip_to(tab, place)
   if is_on_button { tab.focus("Blink") }
   tab.key_down(key)
+  wait(pause)
   for _ in 0..20 {
     wait(200ms)
     tab.key_repeat(key)

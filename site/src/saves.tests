@@ -2,10 +2,7 @@
 import random
 import test_tabs { BrowserTab, css, wait }
 import ./commissions { commissions }
-import ./helpers {
-  after_a_crash, blink_at, crown, flock, heading, hurry_through, open_album, open_game, read_album,
-  skip_to, tally, win_with,
-}
+import ./helpers { after_a_crash, blink_at, crown, flock, heading, hurry_through, open_album, open_game, read_album, skip_to, tally, win_with }
 import ./riverbank { Riverbank }
 
 with test_tabs
