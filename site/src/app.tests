@@ -1,5 +1,8 @@
 import test_tabs { becomes_true, css, open_tab, wait }
-import ./helpers { blink_at, closest, crown, finish_scramble, flock, heading, letters, open_game, sketch, status, tally, win_with }
+import ./helpers {
+  blink_at, closest, crown, finish_scramble, flock, heading, letters, open_game, sketch, status,
+  tally, win_with,
+}
 import ./wild { numbered }
 
 with test_tabs

@@ -1,5 +1,9 @@
 import test_tabs { css, wait }
-import ./helpers { blink_at, blue_moon, blue_moon_route, copy_of_first_light, crown, finish_scramble, finish_trial, follow_link, heading, hurry_through, letters, open_album, open_game, open_link, places, read_album, ring, status, tally, untitled_trio, win_with }
+import ./helpers {
+  blink_at, blue_moon, blue_moon_route, copy_of_first_light, crown, finish_scramble, finish_trial,
+  follow_link, heading, hurry_through, letters, open_album, open_game, open_link, places,
+  read_album, ring, status, tally, trio_route, untitled_trio, win_with,
+}
 import ./old_texts { old_album, old_album_key, old_portrait }
 
 with test_tabs
@@ -29,6 +33,19 @@ test "the album keeps each crown's best portrait" {
   tab.press("space")
   finish_scramble(tab)
   expect heading(tab) == "No. 2 The Quarrel" and tally(tab)[1] == "1"
+}
+
+test "a better score replaces a portrait, and its stars are counted once" {
+  set_time_limit(120s)
+  tab = open_game()
+  hurry_through(tab, [0, 0, 0, 3])
+  expect tab.texts(css("#portrait text"))[1] == "★☆☆"
+  expect tab.is_visible("Crowned in 4 blinks. It can be done in 1.")
+  tab.click("Play again")
+  hurry_through(tab, [0, 0, 3])
+  expect tab.texts(css("#portrait text"))[1] == "★★☆"
+  tab.reload()
+  expect open_album(tab).totals == "1 portrait, 2 stars"
 }
 
 test "going back from the album to the crown that's being made keeps its blinks" {
@@ -97,6 +114,35 @@ test "a studio crown has one portrait, whatever it's called, and can be played a
   for control in ["See Blue Moon, 3 stars", "Play again"] { tab.click(control) }
   finish_trial(tab)
   expect heading(tab) == "Blue Moon" and tally(tab)[1..] == ["1", "7"]
+}
+
+test "the album has the title that first earned the best score, and a win shows its own" {
+  set_time_limit(120s)
+  tab = open_link(untitled_trio + "&title=First")
+  hurry_through(tab, [2, 0, 1, 2])
+  tab.press("escape")
+  expect open_album(tab).studio == ["See First, 2 stars"]
+  for title in ["Second", "Third"] {
+    follow_link(tab, untitled_trio + "&title={title}")
+    hurry_through(tab, trio_route)
+  }
+
+  expect tab.texts(css("#portrait text"))[0] == "Third"
+  follow_link(tab, tab.address())
+  shown = open_album(tab)
+  expect shown.studio == ["See Second, 3 stars"] and shown.totals == "1 portrait, 3 stars"
+}
+
+test "a half-made studio crown has the title under which it was last blinked" {
+  tab = open_link(untitled_trio + "&title=One")
+  hurry_through(tab, [2])
+  follow_link(tab, untitled_trio + "&title=Two")
+  expect heading(tab) == "Two" and tally(tab)[1] == "1"
+  expect open_album(tab).studio == ["Play One, half made"]
+  tab.press("escape")
+  hurry_through(tab, [2])
+  follow_link(tab, tab.address())
+  expect open_album(tab).studio == ["Play Two, half made"] and tab.is_visible("Half made, 2 blinks")
 }
 
 test "a half-made studio crown is in the album until its blinks are taken back" {

@@ -1,5 +1,8 @@
 import test_tabs { css, wait }
-import ./helpers { after_a_crash, blue_moon, blue_moon_route, closest, copy_of_first_light, crown, finish_trial, flock, follow_link, heading, hurry_through, open_album, open_game, open_link, sketch, tally }
+import ./helpers {
+  after_a_crash, blue_moon, blue_moon_route, closest, copy_of_first_light, crown, finish_trial,
+  flock, follow_link, heading, hurry_through, open_album, open_game, open_link, sketch, tally,
+}
 
 with test_tabs
 

@@ -1,6 +1,12 @@
 import test_tabs
-import ./helpers { copy_of_first_light, crown, follow_link, heading, hurry_through, open_album, open_game, shuffled_trio, tally, win_with }
-import ./old_texts { old_album, old_album_key, old_blinks, old_blinks_key, old_portrait, open_earlier_version }
+import ./helpers {
+  copy_of_first_light, crown, follow_link, heading, hurry_through, open_album, open_game,
+  shuffled_trio, tally, win_with,
+}
+import ./old_texts {
+  old_album, old_album_key, old_blinks, old_blinks_key, old_portrait, old_studio, old_studio_key,
+  open_earlier_version,
+}
 
 with test_tabs
 
@@ -73,4 +79,18 @@ test "a studio crown has its own blinks, and leaves what earlier versions read a
   expect tab.stored(:unsent, old_album_key) is none
   tab.click("Next crown")
   expect tally(tab)[1] == "1" and crown(tab) == "YYWYWYW"
+}
+
+test "a half-made studio crown that's taken back gives its place to the last, and a numbered one to none" {
+  set_time_limit(120s)
+  tab = open_game()
+  tab.store(:unsent, old_blinks_key, old_blinks(3, [3]))
+  tab.store(:unsent, old_studio_key, old_studio([("BGO", "A"), ("OBG", "B"), ("GOB", "C")]))
+  tab.visit("/?crown=4")
+  hurry_through(tab, [0])
+  follow_link(tab, shuffled_trio)
+  tab.click("Undo")
+  tab.visit("/?crown=3")
+  tab.click("Undo")
+  expect open_album(tab).studio == ["See Trio, 3 stars", "Play C, half made", "Play B, half made"]
 }

@@ -1,5 +1,8 @@
 import test_tabs { BrowserTab, becomes_true, css, open_blank_tab, wait }
-import ./helpers { crown, finish_scramble, finish_trial, flock, follow_link, heading, hurry_through, open_album, open_game, open_link, shuffled_trio, sketch, tally, trio, trio_route }
+import ./helpers {
+  crown, finish_scramble, finish_trial, flock, follow_link, heading, hurry_through, open_album,
+  open_game, open_link, shuffled_trio, sketch, tally, trio, trio_route,
+}
 import ./wild
 
 with test_tabs
@@ -98,6 +101,18 @@ test "a shuffle never gives the same ring, begun from another flier" {
     shuffle_from_album(tab, "Studio Crown")
     expect tab.address() == "/?from=WWWWWWW&flock=BOBO&to=BWWWWWO"
   }
+}
+
+test "a ring that a link writes from another flier is a separate crown from the shuffle's" {
+  half_made = "/?from=WWWWWWW&flock=BBOO&to=BWWWWWO"
+  tab = open_link(half_made)
+  hurry_through(tab, [0])
+  follow_link(tab, half_made.replace("BBOO", "BOBO"))
+  hurry_through(tab, [0])
+  shuffle(tab)
+  expect flock(tab) == "BOOB" and tally(tab)[1] == "0"
+  follow_link(tab, half_made)
+  expect tally(tab)[1] == "1" and crown(tab) == "BWWBWWW"
 }
 
 test "a crown keeps its own blinks when it's shuffled, and its shuffle is played" {

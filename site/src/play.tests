@@ -26,6 +26,17 @@ test "without a link, the page opens the first crown that has no portrait" {
   expect heading(open_game()) == "No. 2 The Quarrel"
 }
 
+test "Next crown passes over those that are won, and the bare address goes back to the first" {
+  tab = open_game("/?crown=3")
+  hurry_through(tab, [3, 3])
+  tab.visit("/?crown=2")
+  hurry_through(tab, [3])
+  tab.click("Next crown")
+  expect heading(tab) == "No. 4 Two Violets"
+  tab.visit("/")
+  expect heading(tab) == "No. 1 First Light"
+}
+
 test "the portrait doesn't replace an album that was opened just after the winning blink" {
   tab = open_game()
   blink_at(tab, 3)

@@ -1,6 +1,9 @@
 // What comes back after a crash of the browser. test/crash.mjs kills a real Chromium.
 import test_tabs { BrowserTab, wait }
-import ./helpers { after_a_crash, blink_at, crown, follow_link, heading, hurry_through, open_album, open_game, put_back_saves, read_album, shuffled_trio, tally, win_with }
+import ./helpers {
+  after_a_crash, blink_at, crown, follow_link, heading, hurry_through, open_album, open_game,
+  put_back_saves, read_album, shuffled_trio, tally, win_with,
+}
 import ./old_texts { open_earlier_version }
 
 with test_tabs

@@ -2,10 +2,70 @@
 import random
 import test_tabs { BrowserTab, css, wait }
 import ./commissions { commissions }
-import ./helpers { after_a_crash, blink_at, crown, flock, heading, hurry_through, open_album, open_game, read_album, skip_to, tally, win_with }
+import ./helpers {
+  after_a_crash, blink_at, crown, flock, follow_link, heading, hurry_through, open_album, open_game,
+  read_album, skip_to, tally, trio, trio_route, win_with,
+}
 import ./riverbank { Riverbank }
 
 with test_tabs
+
+// Each key that the page has saved, and its text as far as the date. Players' browsers hold these,
+// so they can't change.
+const saved_form: List<(Text, Text)> = [
+  (
+    "crown-of-butterflies.keepsake/1/won-in-2",
+    `{"crown":{"numbered":1},"deed":{"won":{"number":1,"title":"First Light","light":"dawn",`
+      + `"crown":["morpho","sulphur","white","sulphur","white","sulphur","julia"],`
+      + `"blinks":2,"par":1}},`,
+  ),
+  (
+    "crown-of-butterflies.keepsake/3/blinks",
+    `{"crown":{"numbered":3},"deed":{"blinked":[{"title":"Twins","route":[3]},[]]},`,
+  ),
+  (
+    "crown-of-butterflies.keepsake/WWWWWWW-BOG-BWWGWWO/won-in-3",
+    `{"crown":{"studio":{"start":{`
+      + `"crown":["white","white","white","white","white","white","white"],`
+      + `"flock":["morpho","julia","malachite"]},`
+      + `"wanted":["morpho","white","white","malachite","white","white","julia"]}},`
+      + `"deed":{"won":{"title":"Trio","light":"noon",`
+      + `"crown":["morpho","white","white","malachite","white","white","julia"],`
+      + `"blinks":3,"par":3}},`,
+  ),
+]
+
+fn saved_without_dates(tab: BrowserTab) -> List<(Text, Text)> {
+  tab.stored_keys(:unsent)
+    .map(key => (copy key, copy (tab.stored(:unsent, key) else "").cut_text(`"since":`).0))
+}
+
+test "what's saved keeps its keys and its form" {
+  set_time_limit(120s)
+  tab = open_game()
+  plays: List<(Text, List<Int>)> = [("/?crown=1", [0, 3]), (trio, trio_route), ("/?crown=3", [3])]
+  for (address, route) in plays {
+    follow_link(tab, address)
+    hurry_through(tab, route)
+  }
+
+  expect saved_without_dates(tab) == saved_form
+}
+
+test "saves in that form open in a new tab, whose own reach the tab that was there before" {
+  first = open_game("/?crown=3")
+  for (key, text) in saved_form {
+    first.store(:unsent, key, text + `"since":"2027-01-09T09:00:00Z"}`)
+  }
+
+  second = open_game()
+  expect heading(second) == "No. 2 The Quarrel"
+    and open_album(second).totals == "2 portraits, 5 stars"
+  second.click("Play Twins")
+  expect tally(second)[1] == "1"
+  hurry_through(second, [3])
+  expect open_album(first).totals == "3 portraits, 8 stars"
+}
 
 test "a crown that's half made outlasts a reload, and its blinks can still be undone" {
   tab = open_game()

@@ -1,5 +1,7 @@
 import test_tabs { BrowserTab, css, wait }
-import ./helpers { attributes, blink_at, closest, open_game, open_link, places, ring }
+import ./helpers {
+  attributes, blink_at, blue_moon, closest, open_game, open_link, places, ring, tally, trio,
+}
 
 with test_tabs
 
@@ -104,4 +106,15 @@ test "the glow follows the orbit under the nose, however small the flock" {
   tab = open_link("/?from=WWWWWWW&to=BWWWWWO&flock=" + each("BOG", "BOGG", "BOGGG"))
   (glow, orbit) = (tab.bounding_box(css(".glow")), tab.bounding_box(css(".orbit")))
   expect (glow.y + glow.height - orbit.y - orbit.height).abs() < 3.0
+}
+
+test "the higher a studio crown's par, the later in the day it's set" {
+  (address, par, sky) = each<(Text, Text, Text)>(
+    ("/?from=WWWWWWW&flock=BOG&to=BWWWWWO", "1", "#f2bfae"),
+    (trio, "3", "#93d0e6"),
+    (blue_moon, "7", "#22345c"),
+  )
+
+  tab = open_link(address)
+  expect tally(tab)[2] == par and tab.attribute(css(".scenery rect[y='-1200']"), "fill") == sky
 }

@@ -1,6 +1,6 @@
 import test_tabs { BrowserTab, css, open_blank_tab, role, wait }
 import ./helpers {
-  blue_moon, closest, crown, flock, heading, hurry_through, letters, open_game, sketch, tally,
+  closest, crown, flock, heading, hurry_through, letters, open_game, sketch, tally,
 }
 import ./riverbank { Riverbank, spelling }
 import ./species { Species }
@@ -169,6 +169,17 @@ test "the list is narrowed by perches and symmetry, and says how many are shown"
   expect count(tab) == "No crown matches, out of 31." and offers(tab).is_empty()
   tab.click("Show all")
   expect count(tab) == "31 crowns" and not tab.is_checked("Symmetrical")
+}
+
+test "closing the studio keeps its edits, and forgets its filters" {
+  set_time_limit(120s)
+  tab = open_studio("/?crown=6")
+  for control in ["Add a flier", "Symmetrical"] { tab.click(control) }
+  wait(100ms)
+  expect count(tab) == "1 of 31 crowns" and offers(tab) == ["WGYBYGW Par 5"]
+  for control in ["Close", "Studio"] { tab.click(control) }
+  expect riverbank(tab) == "WYWYWYW BWGBGBW" and not tab.is_checked("Symmetrical")
+  expect count(tab) == "31 crowns"
 }
 
 test "the list is narrowed by par too, which still shows when the riverbank changes" {

@@ -1,7 +1,10 @@
 // What two tabs see of each other's saves. test/two_windows.mjs tries it in a real Chromium.
 import random
 import test_tabs { BrowserTab, wait }
-import ./helpers { blue_moon, copy_of_first_light, crown, finish_scramble, follow_link, heading, hurry_through, open_album, open_game, open_link, read_album, tally, win_with }
+import ./helpers {
+  blue_moon, copy_of_first_light, crown, finish_scramble, follow_link, heading, hurry_through,
+  open_album, open_game, open_link, read_album, tally, win_with,
+}
 import ./old_texts { old_album, old_album_key, old_portrait }
 
 with test_tabs
