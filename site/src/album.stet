@@ -1,110 +1,105 @@
-// The portraits that the player has earned.
-import json { Json }
-import ./commissions { Commission, Light }
-import ./game { Game }
-import ./riverbank { Crown, leads_to }
+// All that the player has earned or begun, for numbered and studio crowns alike. It's gathered from
+// the saves and is never saved itself, so its shape is free to change.
+import ./commissions { CrownId }
+import ./design { Design }
+import ./portrait { Portrait }
 
-// A studio crown's portrait has no number.
-pub data Portrait { number: Int?, title: Text, light: Light, crown: Crown, blinks: Size, par: Size }
-pub Portrait is Json
-
-// A portrait is painted only of a turtle that's wearing the crown that was asked for.
-pub fn Portrait.earned_by(game: Game, commission: Commission) -> Portrait? {
-  claim (result is none) == (game.bank.crown != game.request.wanted)
-  claim if result is some(portrait) {
-    portrait.crown == game.request.wanted and portrait.blinks == game.blinks()
-  }
-
-  // It's filed under its own crown, and scores blinks that really make that crown.
-  claim if result is some(portrait) {
-    portrait.number == commission.id.number()
-      and (portrait.title, portrait.light) == (commission.title, commission.light)
-      and portrait.par == game.request.route.size
-      and portrait.blinks == game.route.size
-      and leads_to(game.request.start, game.route, portrait.crown)
-  }
-
-  if not game.is_won() { return none }
-  Portrait {
-    number: commission.id.number(),
-    title: commission.title,
-    light: commission.light,
-    crown: game.bank.crown,
-    blinks: game.blinks(),
-    par: game.request.par(),
-  }
+pub data Album {
+  // Each crown's best portrait.
+  portraits: Map<CrownId, Portrait> = Map(),
+  // The blinks of each crown that's half made.
+  routes: Map<CrownId, List<Size>> = Map(),
+  // The studio crowns among those, in the order that they're shown, and what each was last called.
+  studio_titles: Map<Design, Text> = Map(),
 }
 
-pub const most_stars = 3
+pub fn Album.add(edit self, crown: CrownId, portrait: Portrait) {
+  // A numbered crown's portrait goes in under its own number, and a studio crown's under none.
+  proved require portrait.number == crown.number()
 
-pub fn Portrait.stars(self) -> Int {
-  claim 1 <= result <= 3
-  claim (result == 3) == (@blinks <= @par) and (result == 1) == (@blinks > @par + 2)
-
-  if @blinks <= @par { most_stars } else if @blinks <= @par + 2 { 2 } else { 1 }
-}
-
-// Each numbered crown's best portrait, by the crown's number.
-pub data Album { portraits: Map<Int, Portrait> = Map() }
-pub Album is Json
-
-// A portrait goes in under its own number. A studio crown's has none, and has no place here.
-pub fn Album.add(edit self, portrait: Portrait) {
-  proved require portrait.number is not none
-  claim portrait.number is some(number) and @has_as_good(number, portrait.blinks)
+  // A portrait keeps its place, and so its title, until its score is beaten.
+  claim @portraits.get(crown) == match (old @portraits).get(crown) {
+    some(best) if best.blinks <= portrait.blinks => best
+    else => portrait
+  }
 
   // Playing a crown again never costs the player a portrait or a better score.
+  claim @has_as_good(crown, portrait.blinks)
   claim every other, earlier in old @portraits { @has_as_good(other, earlier.blinks) }
 
-  // Only this crown's place changes, and it holds this portrait or the one that it had.
-  claim every other: Int {
-    @portraits.get(other) == (old @portraits).get(other)
-      or (portrait.number == other and @portraits.get(other) == portrait)
+  claim every other: CrownId {
+    other == crown or @portraits.get(other) == (old @portraits).get(other)
   }
 
-  @keep_best(portrait.number else panic("a numbered crown's portrait has its number"), portrait)
+  claim identical(self, Album { ..old self, portraits: @portraits })
+
+  @keep_best(crown, portrait)
 }
 
-fn Album.keep_best(edit self, number: Int, take portrait: Portrait) {
-  if @portraits.get(number) is some(best) and best.blinks <= portrait.blinks { return }
-  @portraits[number] = portrait
+fn Album.keep_best(edit self, crown: CrownId, portrait: Portrait) {
+  if @portraits.get(crown) is some(best) and best.blinks <= portrait.blinks { return }
+  @portraits[crown] = portrait
 }
 
 // This album has a portrait of that crown, with a score that's at least as good.
-spec fn Album.has_as_good(self, number: Int, blinks: Size) -> Bool {
-  @portraits.get(number) is some(kept) and kept.blinks <= blinks
+pub spec fn Album.has_as_good(self, crown: CrownId, blinks: Size) -> Bool {
+  @portraits.get(crown) is some(kept) and kept.blinks <= blinks
 }
 
-spec fn Album.is_filed_by_number(self) -> Bool {
-  every number, portrait in @portraits { portrait.number == number }
-}
+// Adds portraits that another album has already filed.
+pub fn Album.join(edit self, others: Map<CrownId, Portrait>) {
+  claim every crown, own in old @portraits { @has_as_good(crown, own.blinks) }
+  claim every crown, added in others { @has_as_good(crown, added.blinks) }
 
-pub fn Album.joined(self, other: Album) -> Album {
-  claim every number, own in @portraits { result.has_as_good(number, own.blinks) }
-  claim every number, added in other.portraits { result.has_as_good(number, added.blinks) }
-
-  // It makes up no portrait or score.
-  claim every number: Int {
-    result.portraits.get(number) == @portraits.get(number)
-      or result.portraits.get(number) == other.portraits.get(number)
+  // It makes up no portrait or score, and moves none to another crown.
+  claim every crown: CrownId {
+    @portraits.get(crown) == (old @portraits).get(crown)
+      or (others.has(crown) and @portraits.get(crown) == others.get(crown))
   }
 
-  // Each portrait stays under its own number.
-  claim if @is_filed_by_number() and other.is_filed_by_number() { result.is_filed_by_number() }
+  claim identical(self, Album { ..old self, portraits: @portraits })
 
-  var both = self
-  for number, portrait in other.portraits { both.keep_best(number, portrait) }
-  both
+  for crown, portrait in others { @keep_best(crown, portrait) }
+}
+
+pub fn Album.route(self, crown: CrownId) -> List<Size> { @routes.get(crown) else [] }
+
+// A crown with no blinks isn't half made, and is forgotten.
+pub fn Album.keep_blinks(edit self, crown: CrownId, route: [Size], title: Str) {
+  claim @route(crown) == route
+  claim every other: CrownId {
+    other == crown or @routes.get(other) == (old @routes).get(other)
+  }
+
+  claim every design: Design {
+    if crown != :studio(design) {
+      @studio_titles.get(design) == (old @studio_titles).get(design)
+    } else if route.is_empty() {
+      not @studio_titles.has(design)
+    } else {
+      @studio_titles.get(design) == title
+    }
+  }
+
+  claim identical(@portraits, old @portraits)
+
+  if route.is_empty() {
+    @routes.swap_remove(crown)
+    if crown is :studio(design) { @studio_titles.swap_remove(design) }
+  } else {
+    @routes[crown] = route
+    if crown is :studio(design) { @studio_titles[design] = title }
+  }
 }
 
 pub fn Album.stars(self) -> Int { @portraits.values().sum(portrait => portrait.stars()) }
 
-// The first crown that has no portrait yet, counting from this one.
+// The first numbered crown that has no portrait yet, counting from this one.
 pub fn Album.first_missing(self, from: Int) -> Int {
-  claim result >= from and not @portraits.has(result)
-  claim every skipped in from..result { @portraits.has(skipped) }
+  claim result >= from and not @portraits.has(:numbered(result))
+  claim every skipped in from..result { @portraits.has(:numbered(skipped)) }
 
   var number = from
-  while @portraits.has(number) { number += 1 }
+  while @portraits.has(:numbered(number)) { number += 1 }
   number
 }

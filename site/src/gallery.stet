@@ -1,39 +1,41 @@
 // The album: a portrait of each finished crown, and a sketch of each commission that's still to do.
 import icons { Icon }
 import widgets/dialog
-import ./album { Portrait }
 import ./commissions { Commission, CrownId, commissions }
 import ./design { Design }
 import ./notebook { CrownedHead }
 import ./painting { Painting }
 import ./play
-import ./studio_album { HalfMade }
+import ./portrait { Portrait }
+import ./saves
 
 pub view AlbumDialog() {
   live listed = commissions()
-  live wild = play.album.portraits.keys().filter(number => number > @listed.size).sorted()
-  live portraits = play.album.portraits.size + play.studio_album.portraits.size
-  live stars = play.album.stars() + play.studio_album.stars()
+  live portraits = saves.album.portraits
+  live numbers = @portraits.keys().filter_map(crown => crown.number())
+  live wild = @numbers.filter(number => number > @listed.size).sorted()
+  live stars = saves.album.stars()
 
   <dialog.Dialog class="album" aria-label="Album" on.close={play.show(none)}>
     <header>
       <h2>"Album"</h2>
-      <p>"{@portraits.with_noun("portrait", "portraits")}, {@stars.with_noun("star", "stars")}"</p>
+      <p>
+        "{@portraits.size.with_noun("portrait", "portraits")}, {@stars.with_noun("star", "stars")}"
+      </p>
       <button class="icon" aria-label="Close" on.click={play.show(none)}>
         <Icon name={icons.x}/>
       </button>
     </header>
     <div class="tiles">
       for at, commission in @listed key at {
-        number = at + 1
-        if play.album.portraits.get(number) is some(portrait) {
+        if @portraits.get(commission.id) is some(portrait) {
           <Earned id={commission.id} portrait={portrait}/>
         } else {
-          <Waiting number={number} commission={commission}/>
+          <Waiting number={at + 1} commission={commission}/>
         }
       }
       for number in @wild {
-        <Earned id={:numbered(number)} portrait={play.album.portraits[number]}/>
+        <Earned id={:numbered(number)} portrait={@portraits[:numbered(number)]}/>
       }
     </div>
     <div class="choices">
@@ -47,17 +49,18 @@ pub view AlbumDialog() {
 
 // As with a numbered crown, a replay that's half made is taken up from its portrait.
 view StudioCrowns() {
-  live kept = play.studio_album
+  live earned = saves.album.portraits.filter((crown, _) => crown is :studio(_))
+  live begun = saves.album.studio_titles
 
   <section class="studio-crowns" aria-label="Studio crowns">
     <h3>"Studio crowns"</h3>
-    if @kept.portraits.is_empty() and @kept.half_made.is_empty() {
+    if @earned.is_empty() and @begun.is_empty() {
       <p>"Crowns from the studio are kept here, once you've begun them."</p>
     }
     <div class="tiles">
-      for design, portrait in @kept.portraits { <Earned id={:studio(design)} portrait={portrait}/> }
-      for design, half_made in @kept.half_made if not @kept.portraits.has(design) {
-        <Begun design={design} half_made={half_made}/>
+      for crown, portrait in @earned { <Earned id={crown} portrait={portrait}/> }
+      for design, title in @begun if not @earned.has(:studio(design)) {
+        <Begun design={design} title={title} blinks={saves.album.route(:studio(design)).size}/>
       }
     </div>
   </section>
@@ -86,15 +89,15 @@ view Waiting(number: Int, commission: Commission) {
   </button>
 }
 
-view Begun(design: Design, half_made: HalfMade) {
+view Begun(design: Design, title: Str, blinks: Size) {
   <button
     class="tile waiting plain"
-    aria-label="Play {half_made.title}, half made"
+    aria-label="Play {title}, half made"
     aria-current={play.commission.id == :studio(design)}
-    on.click={play.return_to(:studio(design), half_made.title)}
+    on.click={play.return_to(:studio(design), title)}
   >
     <CrownedHead crown={design.wanted} aria-hidden="true"/>
-    <strong>{half_made.title}</strong>
-    <small>"Half made, {half_made.route.size.with_noun("blink", "blinks")}"</small>
+    <strong>{title}</strong>
+    <small>"Half made, {blinks.with_noun("blink", "blinks")}"</small>
   </button>
 }

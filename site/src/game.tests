@@ -20,3 +20,8 @@ test "undo goes back one blink at a time, and stops at the start" {
   game.undo()
   expect game.bank == request.start and game.blinks() == 0
 }
+
+test "saved blinks that the flock has no place for start the crown afresh" {
+  request = commissions()[0].request
+  expect Game.resumed(request, [0, 6]) == Game(request)
+}

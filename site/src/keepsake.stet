@@ -1,12 +1,15 @@
 // What the page saves: one portrait, or one crown's blinks, at a time. No tab ever has to write
-// what another has earned, so none can write over it.
+// what another has earned, so none can write over it. These types are saved, so their form can't
+// change.
 import json { Json }
-import ./album { Album, Portrait }
+import ./album { Album }
 import ./commissions { Commission, CrownId }
 import ./game { Game }
+import ./portrait { Portrait }
 import ./riverbank { spelling }
-import ./studio_album { HalfMade, StudioAlbum }
-import ./unfinished { Unfinished }
+
+pub data HalfMade { title: Text, route: List<Size> }
+pub HalfMade is Json
 
 // `replaces` has the blinks that an earlier version of the page had saved for the crown by then.
 pub type Deed = won(Portrait) | blinked(HalfMade, replaces: List<Size>)
@@ -36,7 +39,7 @@ pub fn Keepsake.of_portrait(game: Game, commission: Commission, now: Moment) -> 
 pub fn Keepsake.of_blinks(
   game: Game,
   commission: Commission,
-  earlier: Collection,
+  earlier: Album,
   now: Moment,
 ) -> Keepsake {
   claim result.crown == commission.id
@@ -71,59 +74,27 @@ pub fn Keepsake.is_blank(self) -> Bool {
   @deed is :blinked(half_made, replaces) and half_made.route.is_empty() and replaces.is_empty()
 }
 
-// All that the player has earned or begun.
-pub data Collection {
-  album: Album = Album {},
-  unfinished: Unfinished = Unfinished {},
-  studio: StudioAlbum = StudioAlbum {},
-}
-
-pub fn Collection.route(self, crown: CrownId) -> List<Size> {
-  match crown {
-    :numbered(number) => @unfinished.route(number)
-    :studio(design) => @studio.route(design)
-  }
-}
-
-spec fn Collection.portrait(self, crown: CrownId) -> Portrait? {
-  match crown {
-    :numbered(number) => @album.portraits.get(number)
-    :studio(design) => @studio.portraits.get(design)
-  }
-}
-
-spec fn Collection.has_as_good(self, crown: CrownId, blinks: Size) -> Bool {
-  @portrait(crown) is some(kept) and kept.blinks <= blinks
-}
-
-fn Collection.add(edit self, keepsake: Keepsake) {
-  spec crown = keepsake.crown
+fn Keepsake.add_to(self, edit album: Album) {
   claim every other: CrownId {
-    other == crown
-      or (@portrait(other) == (old self).portrait(other)
-        and @route(other) == (old self).route(other))
+    other == @crown
+      or (album.portraits.get(other) == (old album).portraits.get(other)
+        and album.route(other) == (old album).route(other))
   }
 
-  claim @portrait(crown) == match keepsake.deed {
-    :won(portrait) if not (old self).has_as_good(crown, portrait.blinks) => some(portrait)
-    else => (old self).portrait(crown)
+  claim album.portraits.get(@crown) == match @deed {
+    :won(portrait) if not (old album).has_as_good(@crown, portrait.blinks) => some(portrait)
+    else => (old album).portraits.get(@crown)
   }
 
-  claim @route(crown) == keepsake.route_after((old self).route(crown))
+  claim album.route(@crown) == @route_after((old album).route(@crown))
 
-  match keepsake.deed {
-    :won(portrait) => match keepsake.crown {
-      :numbered(_) => @album.add(portrait)
-      :studio(design) => @studio.add(design, portrait)
-    }
+  match @deed {
+    :won(portrait) => album.add(@crown, portrait)
     :blinked(half_made, replaces) => {
       // A tab that still has an earlier version may have played the crown since.
-      earlier = @route(keepsake.crown)
+      earlier = album.route(@crown)
       if not earlier.is_empty() and earlier != replaces { return }
-      match keepsake.crown {
-        :numbered(number) => @unfinished.keep(number, half_made.route)
-        :studio(design) => @studio.keep(design, half_made)
-      }
+      album.keep_blinks(@crown, half_made.route, half_made.title)
     }
   }
 }
@@ -136,10 +107,10 @@ spec fn Keepsake.route_after(self, earlier: [Size]) -> [Size] {
 }
 
 // What earlier versions saved, with these added in turn.
-pub fn Collection.adding(self, keepsakes: [Keepsake]) -> Collection {
+pub fn gather(earlier: Album, keepsakes: [Keepsake]) -> Album {
   // No portrait is lost or made worse, whatever else was saved and in whatever order.
   claim every crown: CrownId {
-    if @portrait(crown) is some(portrait) { result.has_as_good(crown, portrait.blinks) }
+    if earlier.portraits.get(crown) is some(portrait) { result.has_as_good(crown, portrait.blinks) }
   }
 
   claim every keepsake in keepsakes {
@@ -148,18 +119,18 @@ pub fn Collection.adding(self, keepsakes: [Keepsake]) -> Collection {
 
   // None is made up, or moved to another crown.
   claim every crown: CrownId {
-    result.portrait(crown) == @portrait(crown)
-      or any keepsake in keepsakes { keepsake.is_portrait(crown, result.portrait(crown)) }
+    result.portraits.get(crown) == earlier.portraits.get(crown)
+      or any keepsake in keepsakes { keepsake.is_portrait(crown, result.portraits.get(crown)) }
   }
 
   // A crown's blinks depend on no other crown's keepsakes.
   claim every crown: CrownId {
-    result.route(crown) == route_through(keepsakes, crown, @route(crown))
+    result.route(crown) == route_through(keepsakes, crown, earlier.route(crown))
   }
 
-  var all = self
-  for keepsake in keepsakes { all.add(keepsake) }
-  all
+  var album = earlier
+  for keepsake in keepsakes { keepsake.add_to(edit album) }
+  album
 }
 
 spec fn Keepsake.is_portrait(self, crown: CrownId, portrait: Portrait?) -> Bool {

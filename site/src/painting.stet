@@ -2,12 +2,12 @@
 import browser
 import icons { Icon }
 import widgets/dialog
-import ./album { Portrait, most_stars }
 import ./butterfly { Butterfly }
 import ./commissions { CrownId }
 import ./controls { ignore_held_press }
 import ./layout { perch_pose }
 import ./play
+import ./portrait { Portrait, most_stars }
 import ./riverbank { spelling }
 import ./scenery { Scenery }
 import ./species { Perch }

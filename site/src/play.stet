@@ -1,7 +1,6 @@
 // The state of the game on the screen, and everything that the player can do to it.
 import router
 import widgets/toasts
-import ./album { Portrait }
 import ./background
 import ./chimes
 import ./commissions { Commission, CrownId }
@@ -11,6 +10,7 @@ import ./game { Game }
 import ./layout { Orbit }
 import ./link
 import ./outlook { Outlook }
+import ./portrait { Portrait }
 import ./saves
 import ./shuffle { design_of, shuffled }
 import ./wild { numbered }
@@ -19,9 +19,7 @@ import ./words
 // How long each pair of fliers stays closest.
 const seconds_a_pair = 1.6
 
-pub live album = saves.collection.album
-pub live studio_album = saves.collection.studio
-live kept_route = saves.collection.route(@commission.id)
+live kept_route = saves.album.route(@commission.id)
 
 // A studio crown that's to be played, once the page has made it by blinks.
 pub data Trial { design: Design, title: Text, is_from_link: Bool }
@@ -37,7 +35,7 @@ pub var overlay: Overlay? = match link.opened() {
 pub live is_opening = @overlay is :trial(trial) and trial.is_from_link
 
 pub var commission =
-  numbered(if link.opened() is :numbered(number) { number } else { @album.first_missing(1) })
+  numbered(if link.opened() is :numbered(number) { number } else { saves.album.first_missing(1) })
 
 // Until the player blinks or chooses a crown, it's the page that has picked this one.
 var is_chosen = link.opened() is :numbered(_)
@@ -45,10 +43,10 @@ var is_chosen = link.opened() is :numbered(_)
 // After a crash, the latest portraits come back a moment after the page opens.
 task pick_again {
   run while not @is_chosen
-  restart on @album
+  restart on saves.album.portraits.filter((crown, _) => crown is :numbered(_))
 
   if @commission.id is :numbered(number) and saves.was_won_before_opening(number) {
-    @commission = numbered(@album.first_missing(1))
+    @commission = numbered(saves.album.first_missing(1))
     resume()
   }
 }
@@ -229,8 +227,8 @@ fn put_on_stage(take game: Game) {
 
 // Past the last crown that a link can name, the numbers start again.
 pub fn begin_after(id: CrownId) {
-  next = @album.first_missing(if id is :numbered(number) { number + 1 } else { 1 })
-  begin(numbered(if next <= link.highest_number { next } else { @album.first_missing(1) }))
+  next = saves.album.first_missing(if id is :numbered(number) { number + 1 } else { 1 })
+  begin(numbered(if next <= link.highest_number { next } else { saves.album.first_missing(1) }))
 }
 
 // In the middle of a scramble, this takes back the blink that set it off.

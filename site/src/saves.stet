@@ -2,25 +2,19 @@
 import json
 import storage
 import widgets/toasts
-import ./album { Album }
 import ./commissions { Commission }
 import ./game { Game }
-import ./keepsake { Collection, Keepsake }
-import ./studio_album { StudioAlbum }
-import ./unfinished { Unfinished }
+import ./keepsake { Keepsake, gather }
+import ./old_forms { OldBlinks, OldPortraits, OldStudio, album_of }
 import ./words
 
 // Earlier versions of the page saved everything in these, which are now only read.
-live first_album = storage.slot("crown-of-butterflies.album", Album {})
-live second_album = storage.slot("crown-of-butterflies.album", Album {}, area: :unsent)
-live unfinished = storage.slot("crown-of-butterflies.unfinished", Unfinished {}, area: :unsent)
-live studio = storage.slot("crown-of-butterflies.studio", StudioAlbum {}, area: :unsent)
+live first_album = storage.slot("crown-of-butterflies.album", OldPortraits {})
+live second_album = storage.slot("crown-of-butterflies.album", OldPortraits {}, area: :unsent)
+live unfinished = storage.slot("crown-of-butterflies.unfinished", OldBlinks {}, area: :unsent)
+live studio = storage.slot("crown-of-butterflies.studio", OldStudio {}, area: :unsent)
 
-live earlier = Collection {
-  album: @second_album.value.joined(@first_album.value),
-  unfinished: @unfinished.value,
-  studio: @studio.value,
-}
+live earlier = album_of(@first_album.value, @second_album.value, @unfinished.value, @studio.value)
 
 // A browser has no lock on its storage, so each keepsake has a key of its own. They're in the area
 // `:unsent`, since only that outlasts a crash.
@@ -37,14 +31,14 @@ var opened_at = Clock.now()
 
 live other_tabs = storage.watch(prefix, on.outside_change: read_again())
 
-pub live collection = @earlier.adding(@keepsakes.values().sorted_by(keepsake => keepsake.since))
+pub live album = gather(@earlier, @keepsakes.values().sorted_by(keepsake => keepsake.since))
 
 // A crash's portraits come back as another tab's would, so only their dates tell them apart. One
 // that's dated in the future was won before the clock was put back.
 pub fn was_won_before_opening(number: Int) -> Bool {
   now = Clock.now()
   older = @keepsakes.values().filter(keepsake => not @opened_at < keepsake.since <= now)
-  @earlier.adding(older).album.portraits.has(number)
+  gather(@earlier, older).portraits.has(:numbered(number))
 }
 
 // Saves the crown's blinks, and its portrait if it's won.

@@ -1,7 +1,7 @@
 // What the page says about the game.
-import ./album { Portrait }
 import ./design { Design }
 import ./game { Game }
+import ./portrait { Portrait }
 import ./riverbank { Blink, Crown, Riverbank }
 import ./species { Perch }
 
