@@ -31,8 +31,8 @@ view Page() {
     if event.key == " " and event.target_is_self {
       event.prevent_default()
       if not event.repeat { play.press() }
-    } else if @listener.press(event, help.commands) is some(deed) {
-      help.run(deed)
+    } else if @listener.press(event, help.commands) is some(command) {
+      help.run(command)
     }
   }
 

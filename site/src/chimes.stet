@@ -24,7 +24,9 @@ var audio: AudioContext? = none
 
 pub fn toggle() {
   @wants_sound.set(not @is_on)
-  saves.save_the_rest()
+
+  // Portraits and blinks that couldn't be saved are tried again at every save, and this is one.
+  saves.write_pending()
 }
 
 pub fn blink() {

@@ -3,9 +3,18 @@ import widgets/dialog
 import widgets/shortcuts
 import ./play
 
-pub type Deed = undo | start_over | hint | hold | next_pair | previous_pair | album | studio | help
+pub type KeyCommand =
+  | undo
+  | start_over
+  | hint
+  | hold
+  | next_pair
+  | previous_pair
+  | album
+  | studio
+  | help
 
-pub const commands: List<shortcuts.Command<Deed>> = [
+pub const commands: List<shortcuts.Command<KeyCommand>> = [
   shortcuts.Command { id: :hold, label: "Hold or free the flock", keys: "f" },
   shortcuts.Command { id: :next_pair, label: "Next pair", keys: "right" },
   shortcuts.Command { id: :previous_pair, label: "Previous pair", keys: "left" },
@@ -17,8 +26,8 @@ pub const commands: List<shortcuts.Command<Deed>> = [
   shortcuts.Command { id: :help, label: "How to play", keys: "?" },
 ]
 
-pub fn run(deed: Deed) {
-  match deed {
+pub fn run(command: KeyCommand) {
+  match command {
     :undo => play.undo()
     :start_over => play.start_over()
     :hint => play.ask_for_hint()

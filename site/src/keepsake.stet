@@ -5,14 +5,14 @@ import json { Json }
 import ./album { Album }
 import ./commissions { Commission, CrownId }
 import ./game { Game }
+import ./old_tabs { Replaced }
 import ./portrait { Portrait }
 import ./riverbank { spelling }
 
 pub data HalfMade { title: Text, route: List<Size> }
 pub HalfMade is Json
 
-// `replaces` has the blinks that an earlier version of the page had saved for the crown by then.
-pub type Deed = won(Portrait) | blinked(HalfMade, replaces: List<Size>)
+pub type Deed = won(Portrait) | blinked(HalfMade, replaces: Replaced)
 pub Deed is Json
 
 // `since` is when the portrait was won, or the blinks were begun.
@@ -45,12 +45,12 @@ pub fn Keepsake.of_blinks(
   claim result.crown == commission.id
   claim result.deed is :blinked(half_made, replaces)
     and (half_made.title, half_made.route) == (commission.title, game.route_to_keep())
-    and replaces == earlier.route(commission.id)
+    and replaces.value == earlier.route(commission.id)
 
   half_made = HalfMade { title: commission.title, route: game.route_to_keep() }
   Keepsake {
     crown: commission.id,
-    deed: :blinked(half_made, earlier.route(commission.id)),
+    deed: :blinked(half_made, Replaced.found_in(earlier, commission.id)),
     since: now,
   }
 }
@@ -69,9 +69,9 @@ pub fn Keepsake.name(self) -> Text {
   }
 }
 
-// A crown that's finished, or back at its start, takes no room unless it has blinks to replace.
+// A crown that's finished, or back at its start, usually needs nothing saved.
 pub fn Keepsake.is_blank(self) -> Bool {
-  @deed is :blinked(half_made, replaces) and half_made.route.is_empty() and replaces.is_empty()
+  @deed is :blinked(half_made, replaces) and half_made.route.is_empty() and replaces.is_nothing()
 }
 
 fn Keepsake.add_to(self, edit album: Album) {
@@ -91,9 +91,7 @@ fn Keepsake.add_to(self, edit album: Album) {
   match @deed {
     :won(portrait) => album.add(@crown, portrait)
     :blinked(half_made, replaces) => {
-      // A tab that still has an earlier version may have played the crown since.
-      earlier = album.route(@crown)
-      if not earlier.is_empty() and earlier != replaces { return }
+      if replaces.is_overtaken_by(album.route(@crown)) { return }
       album.keep_blinks(@crown, half_made.route, half_made.title)
     }
   }
@@ -101,7 +99,8 @@ fn Keepsake.add_to(self, edit album: Album) {
 
 spec fn Keepsake.route_after(self, earlier: [Size]) -> [Size] {
   match @deed {
-    :blinked(half_made, replaces) if earlier.is_empty() or earlier == replaces => half_made.route
+    :blinked(half_made, replaces) if earlier.is_empty() or earlier == replaces.value =>
+      half_made.route
     else => earlier
   }
 }

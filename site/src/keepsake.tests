@@ -15,7 +15,11 @@ fn won(crown: CrownId, blinks: Size) -> Keepsake {
 }
 
 fn blinked(crown: CrownId, route: [Size]) -> Keepsake {
-  Keepsake { crown, deed: :blinked(HalfMade { title: "", route }, []), since: Clock.now() }
+  Keepsake {
+    crown,
+    deed: :blinked(HalfMade { title: "", route }, Replaced([])),
+    since: Clock.now(),
+  }
 }
 
 // Two crowns that differ in only one part would seldom be drawn.
