@@ -1,7 +1,6 @@
 // A game in which a turtle blinks to arrange the butterflies on its head.
 import icons { Icon }
 import worker
-import widgets/dialog
 import widgets/shortcuts
 import widgets/toasts
 import widgets/tooltips
@@ -11,12 +10,15 @@ import ./controls { Controls }
 import ./field_guide { FieldGuide }
 import ./gallery { AlbumDialog }
 import ./help
+import ./moves
 import ./notebook { RequestCard }
+import ./overlay
 import ./painting { PortraitDialog }
-import ./play
+import ./recovery  // Nothing calls it, but its task starts with the page.
 import ./sharing { BrowserCopier, Copier }
 import ./stage { Stage }
 import ./studio { StudioDialog }
+import ./trial
 
 with Copier = BrowserCopier {}
 
@@ -30,14 +32,14 @@ view Page() {
     // On a button that has the focus, Space presses that button instead.
     if event.key == " " and event.target_is_self {
       event.prevent_default()
-      if not event.repeat { play.press() }
+      if not event.repeat { moves.press() }
     } else if @listener.press(event, help.commands) is some(command) {
       help.run(command)
     }
   }
 
   <main class="game light" on.keydown={press_key(event)}>
-    if not play.is_opening {
+    if not trial.is_testing_link {
       <Masthead/>
       <RequestCard/>
       <Stage/>
@@ -46,22 +48,15 @@ view Page() {
     }
     <tooltips.Tooltips/>
     <toasts.ToastList/>
-    match play.overlay {
+    match overlay.shown {
       :portrait(id, portrait) => <PortraitDialog id={id} portrait={portrait}/>
       :album => <AlbumDialog/>
       :studio => <StudioDialog/>
       :help => <help.HelpDialog/>
-      :trial(_) => <TrialDialog/>
+      :trial(_) => <trial.TrialDialog/>
       none => {}
     }
   </main>
-}
-
-// It goes by itself, as soon as the test is over.
-view TrialDialog() {
-  <dialog.AlertDialog class="trial" aria-label="Testing the crown" on.close={}>
-    <p class="working"><span class="spinner"></span>"Testing this crown by blinks…"</p>
-  </dialog.AlertDialog>
 }
 
 view Masthead() {
@@ -69,10 +64,10 @@ view Masthead() {
     <h1>"A Crown of Butterflies"</h1>
     // As with the buttons under the picture, a click leaves the focus where it was.
     <nav on.mousedown.prevent={}>
-      <button class="ghost stacked" on.click={play.show(:album)}>
+      <button class="ghost stacked" on.click={overlay.show(:album)}>
         <Icon name={icons.images}/>"Album"
       </button>
-      <button class="ghost stacked" on.click={play.show(:studio)}>
+      <button class="ghost stacked" on.click={overlay.show(:studio)}>
         <Icon name={icons.palette}/>"Studio"
       </button>
       <button
@@ -89,7 +84,7 @@ view Masthead() {
         aria-label="How to play"
         data-tip="How to play"
         data-tip-keys="?"
-        on.click={play.show(:help)}
+        on.click={overlay.show(:help)}
       >
         <Icon name={icons.circle_help}/>
       </button>

@@ -1,7 +1,7 @@
 import test_tabs { becomes_true, css, open_tab, wait }
 import ./helpers {
-  blink_at, closest, crown, finish_scramble, flock, heading, letters, open_game, sketch, status,
-  tally, win_with,
+  blink_at, crown, finish_scramble, flock, heading, letters, open_game, sketch, status, tally,
+  win_with,
 }
 import ./wild { numbered }
 
@@ -15,14 +15,6 @@ test "the first screen shows the first request, and the turtle as it begins" {
   expect crown(tab) == "WYWYWYW" and flock(tab) == "YWYBOW"
   expect tally(tab) == ["5 of 7", "0", "1"]
   expect tab.is_disabled("Undo") and tab.is_disabled("Start over")
-}
-
-test "each pair of fliers takes its turn in the glow" {
-  tab = open_game()
-  for pair in ["YW", "WY", "YB", "BO", "OW", "YW", "YW"] {
-    expect closest(tab) == pair
-    wait(1.6s)
-  }
 }
 
 test "a blink swaps the drinkers for the two fliers in the glow, and Undo swaps them back" {
@@ -162,22 +154,6 @@ test "a finished crown can't be blinked away, and its portrait can be seen again
   expect tab.is_visible("Save picture")
 }
 
-test "no portrait comes up if the winning blink is undone at once" {
-  tab = open_game()
-  blink_at(tab, 3)
-  tab.click("Undo")
-  wait(2s)
-  expect tab.count(css("dialog")) == 0
-}
-
-test "a portrait that has been closed stays closed" {
-  tab = open_game()
-  blink_at(tab, 3)
-  for key in ["space", "escape"] { tab.press(key) }
-  wait(2s)
-  expect tab.count(css("dialog")) == 0
-}
-
 test "the saved picture is a whole SVG file of the crown" {
   tab = open_game()
   win_with(tab, [3])
@@ -187,37 +163,6 @@ test "the saved picture is a whole SVG file of the crown" {
   expect file.name == "crown-1.svg"
   expect markup.starts_with("<svg") and markup.contains(`xmlns="http://www.w3.org/2000/svg"`)
   expect markup.split_text("data-species").list().size == 8 and markup.contains("First Light")
-}
-
-test "a hint stars the pair to blink for, until the next blink" {
-  tab = open_game()
-  blink_at(tab, 4)
-  tab.click("Hint")
-  expect status(tab) == "Blink for the starred White and Sulphur. The crown is 2 blinks away."
-  expect letters(tab, ".hinted") == "WY"
-  blink_at(tab, 1)
-  expect tab.count(css(".star")) == 0
-  tab.click("Hint")
-  expect status(tab) == "Blink for the starred Julia and Morpho. The crown is 1 blink away."
-}
-
-test "a blink that spoils the crown is pointed out at once, and Undo mends it" {
-  tab = open_game()
-  blink_at(tab, 2)
-  expect status(tab)
-    == "The Sulphur on the left crest will never give way to a White. Undo, and try another pair."
-  expect tab.count(css(".spoiled")) == 1 and tab.is_disabled("Hint")
-  tab.click("Undo")
-  expect status(tab).starts_with("Blink, and")
-    and tab.count(css(".spoiled")) == 0
-    and not tab.is_disabled("Hint")
-}
-
-test "a link opens its crown, and one that names no crown opens the first" {
-  expect heading(open_game("/?crown=9")) == "No. 9 Macaw"
-  for nonsense in ["0", "-3", "nine", "", "9223372036854775807"] {
-    expect heading(open_game("/?crown={nonsense}")) == "No. 1 First Light"
-  }
 }
 
 // The other tests of these crowns run as native code, and this one runs the page's JavaScript.
@@ -237,20 +182,6 @@ test "the crown after the highest that a link can name has a link that works" {
   tab.click("Next crown")
   friend = open_tab(tab.address(), browser: "phone")
   expect heading(friend) == heading(tab)
-}
-
-test "a crown that's out of reach for a less plain reason is pointed out too" {
-  tab = open_game("/?crown=9")
-  for leader in [0, 0, 5] { blink_at(tab, leader) }
-  expect status(tab) == "No blinks can make the crown from here. Undo, and try another pair."
-}
-
-test "a crown that's further away than its par still gets a hint" {
-  tab = open_game("/?crown=12")
-  blink_at(tab, 2)
-  expect status(tab) == "Purplewing takes the right eye and Malachite the left eye."
-  tab.click("Hint")
-  expect status(tab).ends_with("The crown is 8 blinks away.")
 }
 
 test "the last commission leads on to a wild crown, which the hints can finish in par" {

@@ -1,26 +1,32 @@
 // The buttons under the picture.
 import icons { Icon }
+import ./hints
+import ./motion
+import ./moves
 import ./play
+import ./status_line
 
 pub view Controls() {
   // A click doesn't move the focus to these buttons, so Space goes on blinking after an Undo.
   <div class="controls" on.mousedown.prevent={}>
-    <p class="status-line" class.hopeless={play.is_hopeless} role="status">{play.status}</p>
+    <p class="status-line" class.hopeless={hints.is_hopeless} role="status">
+      {status_line.sentence}
+    </p>
     <div class="tools">
       <button
-        class.urged={play.is_hopeless}
-        disabled={not play.can_undo}
+        class.urged={hints.is_hopeless}
+        disabled={not moves.can_undo}
         data-tip="Take back a blink"
         data-tip-keys="Z"
-        on.click={play.undo()}
+        on.click={moves.undo()}
       >
         <Icon name={icons.undo_2}/>"Undo"
       </button>
       <button
-        disabled={not play.can_undo}
+        disabled={not moves.can_undo}
         data-tip="Take back every blink"
         data-tip-keys="R"
-        on.click={play.start_over()}
+        on.click={moves.start_over()}
       >
         <Icon name={icons.rotate_ccw}/>"Start over"
       </button>
@@ -28,26 +34,26 @@ pub view Controls() {
     <MainButton/>
     <div class="tools helps">
       <button
-        aria-pressed={play.is_held}
+        aria-pressed={motion.is_held}
         data-tip="Keep the flock still"
         data-tip-keys="F"
-        on.click={play.toggle_hold()}
+        on.click={moves.toggle_hold()}
       >
         <Icon name={icons.pause}/>"Hold"
       </button>
       <button
-        aria-disabled={not play.can_blink}
+        aria-disabled={not moves.can_blink}
         data-tip="Skip ahead"
         data-tip-keys="→"
-        on.click={play.skip_pairs(1)}
+        on.click={moves.skip_pairs(1)}
       >
         <Icon name={icons.skip_forward}/>"Next pair"
       </button>
       <button
-        disabled={not play.can_hint}
+        disabled={not moves.can_hint}
         data-tip="Star the best pair"
         data-tip-keys="H"
-        on.click={play.ask_for_hint()}
+        on.click={moves.ask_for_hint()}
       >
         <Icon name={icons.sparkles}/>"Hint"
       </button>
@@ -66,8 +72,8 @@ view MainButton() {
 
   <button
     class="blink"
-    aria-disabled={play.scramble is not none}
-    on.click={play.press()}
+    aria-disabled={motion.scramble is not none}
+    on.click={moves.press()}
     on.keydown={ignore_held_press(event)}
   >
     <Icon name={if @is_won { icons.image } else { icons.eye_closed }}/>

@@ -1,9 +1,11 @@
 // The album: a portrait of each finished crown, and a sketch of each commission that's still to do.
 import icons { Icon }
 import widgets/dialog
+import ./choosing
 import ./commissions { Commission, CrownId, commissions }
 import ./design { Design }
 import ./notebook { CrownedHead }
+import ./overlay
 import ./painting { Painting }
 import ./play
 import ./portrait { Portrait }
@@ -16,13 +18,13 @@ pub view AlbumDialog() {
   live wild = @numbers.filter(number => number > @listed.size).sorted()
   live stars = saves.album.stars()
 
-  <dialog.Dialog class="album" aria-label="Album" on.close={play.show(none)}>
+  <dialog.Dialog class="album" aria-label="Album" on.close={overlay.close()}>
     <header>
       <h2>"Album"</h2>
       <p>
         "{@portraits.size.with_noun("portrait", "portraits")}, {@stars.with_noun("star", "stars")}"
       </p>
-      <button class="icon" aria-label="Close" on.click={play.show(none)}>
+      <button class="icon" aria-label="Close" on.click={overlay.close()}>
         <Icon name={icons.x}/>
       </button>
     </header>
@@ -39,7 +41,7 @@ pub view AlbumDialog() {
       }
     </div>
     <div class="choices">
-      <button on.click={play.begin_after(:numbered(@listed.size))}>
+      <button on.click={choosing.begin_after(:numbered(@listed.size))}>
         <Icon name={icons.dices}/>"A wild crown"
       </button>
     </div>
@@ -70,7 +72,7 @@ view Earned(id: CrownId, portrait: Portrait) {
   <button
     class="tile earned plain"
     aria-label="See {portrait.title}, {portrait.stars().with_noun("star", "stars")}"
-    on.click={play.show(:portrait(id, portrait))}
+    on.click={overlay.show(:portrait(id, portrait))}
   >
     <Painting portrait={portrait}/>
   </button>
@@ -81,7 +83,7 @@ view Waiting(number: Int, commission: Commission) {
     class="tile waiting plain"
     aria-label="Play {commission.title}"
     aria-current={commission.id == play.commission.id}
-    on.click={play.begin(commission)}
+    on.click={choosing.begin(commission)}
   >
     <CrownedHead crown={commission.request.wanted} aria-hidden="true"/>
     <strong>"{number}. {commission.title}"</strong>
@@ -94,7 +96,7 @@ view Begun(design: Design, title: Str, blinks: Size) {
     class="tile waiting plain"
     aria-label="Play {title}, half made"
     aria-current={play.commission.id == :studio(design)}
-    on.click={play.return_to(:studio(design), title)}
+    on.click={choosing.return_to(:studio(design), title)}
   >
     <CrownedHead crown={design.wanted} aria-hidden="true"/>
     <strong>{title}</strong>

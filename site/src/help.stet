@@ -1,7 +1,8 @@
 // How to play, and the keys that do it.
 import widgets/dialog
 import widgets/shortcuts
-import ./play
+import ./moves
+import ./overlay
 
 pub type KeyCommand =
   | undo
@@ -28,20 +29,20 @@ pub const commands: List<shortcuts.Command<KeyCommand>> = [
 
 pub fn run(command: KeyCommand) {
   match command {
-    :undo => play.undo()
-    :start_over => play.start_over()
-    :hint => play.ask_for_hint()
-    :hold => play.toggle_hold()
-    :next_pair => play.skip_pairs(1)
-    :previous_pair => play.skip_pairs(-1)
-    :album => play.show(:album)
-    :studio => play.show(:studio)
-    :help => play.show(:help)
+    :undo => moves.undo()
+    :start_over => moves.start_over()
+    :hint => moves.ask_for_hint()
+    :hold => moves.toggle_hold()
+    :next_pair => moves.skip_pairs(1)
+    :previous_pair => moves.skip_pairs(-1)
+    :album => overlay.show(:album)
+    :studio => overlay.show(:studio)
+    :help => overlay.show(:help)
   }
 }
 
 pub view HelpDialog() {
-  <dialog.Dialog class="help" aria-label="How to play" on.close={play.show(none)}>
+  <dialog.Dialog class="help" aria-label="How to play" on.close={overlay.close()}>
     <h2 tabindex="-1" autofocus>"How to play"</h2>
     <p>
       "Butterflies in the Amazon sip turtles' tears for the salt. Blink at the right moments, and they'll settle into the crown that the painter wants."
@@ -74,7 +75,7 @@ pub view HelpDialog() {
     </p>
     <div class="wide-only"><shortcuts.Sheet commands={commands}/></div>
     <div class="choices">
-      <button class="primary" on.click={play.show(none)}>"Back to the river"</button>
+      <button class="primary" on.click={overlay.close()}>"Back to the river"</button>
     </div>
   </dialog.Dialog>
 }

@@ -3,12 +3,12 @@ import icons { Icon }
 import widgets/dialog
 import widgets/menus
 import ./catalog { Filter }
+import ./choosing
 import ./commissions { Commission }
 import ./controls { ignore_held_press }
 import ./design { tidy_title, usual_title }
 import ./notebook { CrownedHead }
 import ./picker { SpeciesPicker }
-import ./play
 import ./request { Request }
 import ./sharing { CopyLink }
 import ./species { Perch }
@@ -103,7 +103,7 @@ view PickDialog(request: Request, on.close) {
   live commission = Commission.from_studio(request, tidy_title(@typed))
 
   <dialog.Dialog class="pick" aria-label="Your crown" on.close={on.close()}>
-    <form on.submit={play.begin(@commission)}>
+    <form on.submit={choosing.begin(@commission)}>
       <CrownedHead crown={request.wanted} role="img" aria-label={words.colors(request.wanted)}/>
       <h2>{@commission.title} <small>" Par {request.par()}"</small></h2>
       <label>

@@ -1,6 +1,7 @@
 // The painter's notebook, which shows what's wanted.
 import ./butterfly { Butterfly }
 import ./layout { perch_pose }
+import ./motion
 import ./play
 import ./riverbank { Crown }
 import ./sharing { CopyLink }
@@ -9,6 +10,8 @@ import ./turtle
 import ./words
 
 pub view RequestCard() {
+  live forecast = play.game.bank.blink(motion.leader).after.crown
+
   <section class="request" aria-label="The request">
     <header>
       <h2>
@@ -23,9 +26,9 @@ pub view RequestCard() {
       if not play.game.is_won() {
         <Sketch
           class="forecast"
-          class.winning={play.forecast == play.game.request.wanted}
+          class.winning={@forecast == play.game.request.wanted}
           caption="If you blink now"
-          crown={play.forecast}
+          crown={@forecast}
         />
       }
     </div>

@@ -3,10 +3,11 @@ import browser
 import icons { Icon }
 import widgets/dialog
 import ./butterfly { Butterfly }
+import ./choosing
 import ./commissions { CrownId }
 import ./controls { ignore_held_press }
 import ./layout { perch_pose }
-import ./play
+import ./overlay
 import ./portrait { Portrait, most_stars }
 import ./riverbank { spelling }
 import ./scenery { Scenery }
@@ -84,7 +85,7 @@ pub view PortraitDialog(id: CrownId, portrait: Portrait) {
   task find_another_order {
     run while @shuffle == :searching
 
-    if not await play.begin_shuffled(id, portrait.title) { @shuffle = :no_other_order }
+    if not await choosing.begin_shuffled(id, portrait.title) { @shuffle = :no_other_order }
   }
 
   // In a small window, the focus would otherwise scroll the picture out of sight.
@@ -97,19 +98,19 @@ pub view PortraitDialog(id: CrownId, portrait: Portrait) {
     id="portrait-dialog"
     class="portrait"
     aria-label="Your portrait"
-    on.close={play.show(none)}
+    on.close={overlay.close()}
     on.keydown={ignore_held_press(event)}
   >
     <Painting id="portrait" portrait={portrait}/>
     <p class="verdict">{words.verdict(portrait)}</p>
     <p class="remark" role="status">{@shuffle.remark}</p>
     <div class="choices">
-      <button on.click={play.return_to(id, portrait.title)}>
+      <button on.click={choosing.return_to(id, portrait.title)}>
         <Icon name={icons.rotate_ccw}/>"Play again"
       </button>
       <button on.click={@shuffle = :searching}><Icon name={icons.shuffle}/>"Shuffle"</button>
       <button on.click={save_picture(id)}><Icon name={icons.download}/>"Save picture"</button>
-      <button class="primary" autofocus on.click={play.begin_after(id)}>
+      <button class="primary" autofocus on.click={choosing.begin_after(id)}>
         "Next crown"<Icon name={icons.arrow_right}/>
       </button>
     </div>

@@ -2,7 +2,10 @@
 import math { tau }
 import ./butterfly { Butterfly, color }
 import ./dance { Dance, lids_at }
+import ./hints
 import ./layout { Orbit, orbit_half_height, orbit_half_width, orbit_y, perch_pose }
+import ./motion
+import ./moves
 import ./outlook { Outlook }
 import ./play
 import ./riverbank { Riverbank }
@@ -15,13 +18,13 @@ import ./words
 const frame = "-420 -385 840 770"
 
 pub view Stage() {
-  live lids = if play.scramble is none { 0.0 } else { lids_at(play.scramble_time) }
+  live lids = if motion.scramble is none { 0.0 } else { lids_at(motion.scramble_time) }
 
   // The turtle follows the closest pair across, and glances back for the next.
-  live gaze = (play.drawn_orbit.turn * tau).sin() * 0.7
+  live gaze = (motion.drawn_orbit.turn * tau).sin() * 0.7
 
   // The Blink button does the same for the keyboard.
-  <div class="stage" role="presentation" on.click={play.blink()}>
+  <div class="stage" role="presentation" on.click={moves.blink()}>
     // The scenery is a picture of its own, so that the browser needn't paint it at every frame.
     <svg class="scenery" viewBox={frame} aria-hidden="true">
       <Scenery light={play.commission.light}/>
@@ -36,8 +39,8 @@ pub view Stage() {
       <turtle.Head lids={@lids} gaze={@gaze}/>
       <Glow size={play.game.bank.flock.size}/>
       <Wishes/>
-      if play.scramble is some(scramble) {
-        <Scramble dance={scramble} time={play.scramble_time}/>
+      if motion.scramble is some(scramble) {
+        <Scramble dance={scramble} time={motion.scramble_time}/>
       } else {
         <Butterflies/>
       }
@@ -68,7 +71,7 @@ view Wishes() {
     outward = pose.y.atan2(pose.x) * 360.0 / tau
     <g
       class="wish"
-      class.spoiled={play.outlook == Outlook.spoiled(perch)}
+      class.spoiled={hints.outlook == Outlook.spoiled(perch)}
       class.granted={play.game.is_matched(perch)}
       transform="translate({pose.x} {pose.y}) rotate({outward.round()})"
     >
@@ -90,12 +93,12 @@ view Butterflies() {
     </g>
   }
   for place, flier in @bank.flock key place {
-    is_hinted = play.hinted is some(leader) and is_in_pair(@bank, place, leader)
+    is_hinted = hints.starred is some(leader) and is_in_pair(@bank, place, leader)
     <g
       class="flying"
-      class.closest={play.can_blink and is_in_pair(@bank, place, play.leader)}
+      class.closest={moves.can_blink and is_in_pair(@bank, place, motion.leader)}
       class.hinted={is_hinted}
-      transform={play.drawn_orbit.flier_pose(place).transform()}
+      transform={motion.drawn_orbit.flier_pose(place).transform()}
     >
       <circle class="halo" r="56"/>
       <Butterfly species={flier}/>

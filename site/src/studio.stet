@@ -3,19 +3,19 @@ import icons { Icon }
 import widgets/dialog
 import ./layout { perch_pose }
 import ./listing { Listing }
+import ./overlay
 import ./picker { SpeciesPicker }
-import ./play
 import ./scenery { Scenery }
 import ./species { Perch }
 import ./turtle
 import ./workbench
 
 pub view StudioDialog() {
-  <dialog.Dialog class="studio" aria-label="Studio" on.close={play.show(none)}>
+  <dialog.Dialog class="studio" aria-label="Studio" on.close={overlay.close()}>
     <header>
       <h2>"Studio"</h2>
       <p>"Arrange a riverbank, and pick a crown."</p>
-      <button class="icon" aria-label="Close" on.click={play.show(none)}>
+      <button class="icon" aria-label="Close" on.click={overlay.close()}>
         <Icon name={icons.x}/>
       </button>
     </header>

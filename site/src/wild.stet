@@ -6,8 +6,8 @@ import ./riverbank { Crown, Riverbank, is_blinks_away }
 import ./search { shortest_route }
 import ./species { Species }
 
-const trials = 600
-const longest_trial = 6
+const candidates = 600
+const blinks_a_candidate = 6
 
 const first_words: List<Text> = [
   "Rainy", "Drifting", "Sunlit", "Sleepy", "Blackwater", "Sandbar", "Upriver", "Misty",
@@ -37,9 +37,9 @@ fn wild_commission(number: Int) -> Commission {
 
   var rng = random.new(number)
   var best = random_request(edit rng)
-  for _ in 1..trials {
-    trial = random_request(edit rng)
-    if beauty(trial) > beauty(best) { best = trial }
+  for _ in 1..candidates {
+    candidate = random_request(edit rng)
+    if beauty(candidate) > beauty(best) { best = candidate }
   }
 
   route = shortest_route(best.start, best.wanted) else panic("a route has just led to this crown")
@@ -56,7 +56,7 @@ fn pick<T: Copy>(edit rng: Rng, choices: [T]) -> T { choices[rng.below(choices.s
 
 fn random_request(edit rng: Rng) -> Request {
   start = random_riverbank(edit rng)
-  Request(start, List.filled_by(longest_trial, _ => Size(rng.below(start.flock.size))))
+  Request(start, List.filled_by(blinks_a_candidate, _ => Size(rng.below(start.flock.size))))
 }
 
 // The crown begins pale and symmetrical, and the flock has a few bolder species.

@@ -2,6 +2,7 @@
 import ./background
 import ./catalog { catalog }
 import ./design { fewest_fliers, most_fliers }
+import ./overlay
 import ./play
 import ./request { Request }
 import ./riverbank { Riverbank }
@@ -27,7 +28,7 @@ pub live crowns: List<Request>? = if @listed is some((start, requests)) and star
 }
 
 task list_crowns {
-  run while play.overlay is :studio and @crowns is none
+  run while overlay.shown is :studio and @crowns is none
   restart on @bank
 
   start = @bank
