@@ -13,7 +13,7 @@ import ./help
 import ./moves
 import ./notebook { RequestCard }
 import ./overlay
-import ./painting { PortraitDialog }
+import ./portrait_dialog { PortraitDialog }
 import ./recovery  // Nothing calls it, but its task starts with the page.
 import ./sharing { BrowserCopier, Copier }
 import ./stage { Stage }

@@ -154,6 +154,13 @@ test "a finished crown can't be blinked away, and its portrait can be seen again
   expect tab.is_visible("Save picture")
 }
 
+test "Space on a button presses that button, and doesn't blink" {
+  tab = open_game()
+  tab.press_in("Hold", "space")
+  finish_scramble(tab)
+  expect tab.attribute("Hold", "aria-pressed") == "true" and tally(tab)[1] == "0"
+}
+
 test "the saved picture is a whole SVG file of the crown" {
   tab = open_game()
   win_with(tab, [3])

@@ -1,5 +1,6 @@
 // The buttons under the picture.
 import icons { Icon }
+import ./held_keys { ignore_held_press }
 import ./hints
 import ./motion
 import ./moves
@@ -59,11 +60,6 @@ pub view Controls() {
       </button>
     </div>
   </div>
-}
-
-// A key that's held down would otherwise go on pressing whichever button has the focus.
-pub fn ignore_held_press(event: KeyEvent) {
-  if event.repeat and event.key is " " | "Enter" { event.prevent_default() }
 }
 
 // It's one element in both its roles, so that it keeps the focus.

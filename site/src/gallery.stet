@@ -3,8 +3,8 @@ import icons { Icon }
 import widgets/dialog
 import ./choosing
 import ./commissions { Commission, CrownId, commissions }
+import ./crowned_head { CrownedHead }
 import ./design { Design }
-import ./notebook { CrownedHead }
 import ./overlay
 import ./painting { Painting }
 import ./play

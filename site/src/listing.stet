@@ -5,9 +5,9 @@ import widgets/menus
 import ./catalog { Filter }
 import ./choosing
 import ./commissions { Commission }
-import ./controls { ignore_held_press }
+import ./crowned_head { CrownedHead }
 import ./design { tidy_title, usual_title }
-import ./notebook { CrownedHead }
+import ./held_keys { ignore_held_press }
 import ./picker { SpeciesPicker }
 import ./request { Request }
 import ./sharing { CopyLink }

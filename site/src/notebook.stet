@@ -1,12 +1,10 @@
 // The painter's notebook, which shows what's wanted.
-import ./butterfly { Butterfly }
-import ./layout { perch_pose }
+import ./crowned_head { CrownedHead }
 import ./motion
 import ./play
 import ./riverbank { Crown }
 import ./sharing { CopyLink }
 import ./species { Perch }
-import ./turtle
 import ./words
 
 pub view RequestCard() {
@@ -41,17 +39,6 @@ view Sketch(caption: Str, crown: Crown, ...figure) {
     <CrownedHead crown={crown} role="img" aria-label="{caption}: {words.colors(crown)}"/>
     <figcaption>{caption}</figcaption>
   </figure>
-}
-
-pub view CrownedHead(crown: Crown, ...svg) {
-  <svg viewBox="-240 -236 480 396" ...>
-    <g opacity=".45"><turtle.Head/></g>
-    for perch in Perch.all {
-      <g class="sketched" transform="{perch_pose(perch).transform()} scale(1.2)">
-        <Butterfly species={crown[Int(perch)]}/>
-      </g>
-    }
-  </svg>
 }
 
 view Tally() {

@@ -1,15 +1,7 @@
-// A riverbank portrait, and the dialog that presents it.
-import browser
-import icons { Icon }
-import widgets/dialog
+// The picture in a riverbank portrait.
 import ./butterfly { Butterfly }
-import ./choosing
-import ./commissions { CrownId }
-import ./controls { ignore_held_press }
 import ./layout { perch_pose }
-import ./overlay
 import ./portrait { Portrait, most_stars }
-import ./riverbank { spelling }
 import ./scenery { Scenery }
 import ./species { Perch }
 import ./turtle
@@ -60,59 +52,3 @@ fn title_size(title: Str) -> F64 {
 }
 
 fn star_row(stars: Int) -> Text { "★".repeat(stars) + "☆".repeat(most_stars - stars) }
-
-fn save_picture(id: CrownId) {
-  painting = document.element("svg#portrait")
-  markup = XMLSerializer().serialize_to_string(painting)
-  name = match id {
-    :numbered(number) => "{number}"
-    :studio(design) => spelling(design.wanted)
-  }
-
-  Files.download(Files.from_bytes("crown-{name}.svg", "image/svg+xml", markup))
-}
-
-table Shuffle    | remark: Str {
-  not_asked      | ""
-  searching      | "Looking for another order…"
-  no_other_order | "No other order can make this crown."
-}
-
-pub view PortraitDialog(id: CrownId, portrait: Portrait) {
-  var shuffle = Shuffle.not_asked
-
-  // A task ends with its view, so leaving the portrait calls the shuffle off.
-  task find_another_order {
-    run while @shuffle == :searching
-
-    if not await choosing.begin_shuffled(id, portrait.title) { @shuffle = :no_other_order }
-  }
-
-  // In a small window, the focus would otherwise scroll the picture out of sight.
-  task show_picture_first {
-    await next_draw()
-    Window.scroll("portrait-dialog", 0, 0)
-  }
-
-  <dialog.Dialog
-    id="portrait-dialog"
-    class="portrait"
-    aria-label="Your portrait"
-    on.close={overlay.close()}
-    on.keydown={ignore_held_press(event)}
-  >
-    <Painting id="portrait" portrait={portrait}/>
-    <p class="verdict">{words.verdict(portrait)}</p>
-    <p class="remark" role="status">{@shuffle.remark}</p>
-    <div class="choices">
-      <button on.click={choosing.return_to(id, portrait.title)}>
-        <Icon name={icons.rotate_ccw}/>"Play again"
-      </button>
-      <button on.click={@shuffle = :searching}><Icon name={icons.shuffle}/>"Shuffle"</button>
-      <button on.click={save_picture(id)}><Icon name={icons.download}/>"Save picture"</button>
-      <button class="primary" autofocus on.click={choosing.begin_after(id)}>
-        "Next crown"<Icon name={icons.arrow_right}/>
-      </button>
-    </div>
-  </dialog.Dialog>
-}

@@ -59,6 +59,10 @@ pub const stuck = "No blinks can make the crown from here. Undo, and try another
 
 pub const invitation = "Blink, and the drinkers fly off as the two glowing fliers come in."
 
+pub const shuffling = "Looking for another order…"
+
+pub const no_other_order = "No other order can make this crown."
+
 pub const unsaved = "Your changes couldn't be saved on this device."
 
 pub const malformed = "That link is malformed. It needs seven color letters for each crown, and three to seven for the flock."

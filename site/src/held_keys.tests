@@ -1,5 +1,5 @@
 import test_tabs { css, wait }
-import ./helpers { finish_scramble, heading, open_game, skip_to, tally }
+import ./helpers { heading, open_game, skip_to, tally }
 
 with test_tabs
 
@@ -30,11 +30,4 @@ test "a key that's held down makes one blink, whether or not it wins, and does n
   wait(4s)
   expect heading(tab) == "No. 1 First Light" and tally(tab)[1] == "1"
   expect tab.count(css("dialog.portrait")) == portraits
-}
-
-test "Space on a button presses that button, and doesn't blink" {
-  tab = open_game()
-  tab.press_in("Hold", "space")
-  finish_scramble(tab)
-  expect tab.attribute("Hold", "aria-pressed") == "true" and tally(tab)[1] == "0"
 }
