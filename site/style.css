@@ -7,10 +7,16 @@
   --radius: 10px;
   --paper: #faf3e1;
   --paper-shade: #efe4c8;
+  --ivory: #fffdf4;
   --ink: #2f2a22;
   --faded-ink: #6a604d;
   --forest: #17332d;
   --gold: #f6c945;
+  --gilt: #d9b23c;
+  --glow: #ffeea0;
+
+  /* A dialog leaves half of this clear on each side. */
+  --around-dialog: 24px;
 }
 
 body, .game { background: var(--paper); color: var(--ink) }
@@ -53,8 +59,8 @@ p, figure, dl, dd { margin: 0 }
 .actors { will-change: transform }
 
 .orbit { fill: none; stroke: #fffbe9; stroke-width: 4; stroke-dasharray: 0 16; stroke-linecap: round; opacity: .6 }
-.glow { fill: none; stroke: #ffeea0; stroke-width: 6; opacity: .9 }
-.glow-end { fill: #ffeea0 }
+.glow { fill: none; stroke: var(--glow); stroke-width: 6; opacity: .9 }
+.glow-end { fill: var(--glow) }
 .halo { fill: #fff6cf; fill-opacity: .88; stroke: #ffe27a; stroke-opacity: .5; stroke-width: 14; opacity: 0; transition: opacity .12s }
 .closest .halo { opacity: 1 }
 
@@ -70,7 +76,7 @@ p, figure, dl, dd { margin: 0 }
 .stage g:nth-child(3n) > g > .wings { animation-delay: -1.3s }
 .stage g:nth-child(3n + 1) > g > .wings { animation-delay: -3.1s }
 
-.splash { fill: none; stroke: #fffdf4; stroke-width: 5; opacity: 0; animation: splash .55s ease-out }
+.splash { fill: none; stroke: var(--ivory); stroke-width: 5; opacity: 0; animation: splash .55s ease-out }
 .splash.bump { stroke: var(--gold); stroke-width: 16; stroke-dasharray: 5 19.1 }
 .splash.refusal { stroke-width: 2 }
 
@@ -135,8 +141,8 @@ p, figure, dl, dd { margin: 0 }
 
 .sketches { display: grid; grid-template-columns: 1fr 1fr; gap: 10px }
 .sketches figure { padding: 6px 6px 4px; border: 1px dashed #c9b98f; border-radius: var(--radius); text-align: center }
-.sketches .wanted { border: 1px solid #d9b23c; background: #fffdf4 }
-.sketches .winning { border: 1px solid #d9b23c; background: #ffeea0 }
+.sketches .wanted { border: 1px solid var(--gilt); background: var(--ivory) }
+.sketches .winning { border: 1px solid var(--gilt); background: var(--glow) }
 .sketches svg { display: block; width: 100% }
 .sketches figcaption { font-size: .8rem; font-weight: 600 }
 
@@ -187,10 +193,17 @@ p, figure, dl, dd { margin: 0 }
 .game .trial { width: fit-content; outline: none }
 .working { display: flex; align-items: center; gap: 10px }
 
-.game .portrait { width: min(30rem, 100vw - 24px); padding: 20px; text-align: center }
+.game .portrait { width: min(30rem, 100vw - var(--around-dialog)); padding: 20px; text-align: center }
+
+/* The picture takes the height that's left, but is never too narrow to make out. */
 .portrait > svg {
+  /* The verdict, the remark, two rows of buttons, and the space in and around the dialog. */
+  --other-height: 270px;
+  /* As in painting.stet's viewBox. */
+  --width-per-height: 700 / 820;
+
   display: block;
-  width: clamp(160px, (100dvh - 270px) * 700 / 820, 100%);
+  width: clamp(160px, (100dvh - var(--other-height)) * var(--width-per-height), 100%);
   margin: 0 auto;
   box-shadow: 0 6px 24px #2f2a2259;
   rotate: -1.2deg;
@@ -205,7 +218,7 @@ p, figure, dl, dd { margin: 0 }
 
 @keyframes develop { from { filter: sepia(1) brightness(1.7) contrast(.5); rotate: 3deg; scale: .92 } }
 
-.game .album { width: min(62rem, 100vw - 24px); max-width: none; padding: 20px }
+.game .album { width: min(62rem, 100vw - var(--around-dialog)); max-width: none; padding: 20px }
 :is(.album, .studio) > header { display: flex; flex-wrap: wrap; align-items: center; gap: 8px 12px; margin-bottom: 16px }
 :is(.album, .studio) h2 { margin: 0; font-size: 1.6rem }
 :is(.album, .studio) > header p { flex: 1; margin: 0; color: var(--faded-ink); white-space: nowrap }
@@ -221,11 +234,11 @@ p, figure, dl, dd { margin: 0 }
 .tile svg { display: block; width: 100%; height: auto }
 .earned svg { box-shadow: 0 2px 8px #2f2a2259 }
 .waiting { grid-template-rows: auto 1fr auto; align-items: center; gap: 2px; padding: 8px; border: 1px dashed #b5a374; border-radius: var(--radius); text-align: center; white-space: normal }
-.waiting[aria-current="true"] { border: 1px solid #d9b23c; background: #fffdf4 }
+.waiting[aria-current="true"] { border: 1px solid var(--gilt); background: var(--ivory) }
 .waiting strong { margin-top: 6px; font: 600 .9rem/1.2 var(--font-heading); overflow-wrap: anywhere }
 .waiting small { color: var(--faded-ink) }
 
-.game .help { width: min(36rem, 100vw - 24px); max-width: none; line-height: 1.45 }
+.game .help { width: min(36rem, 100vw - var(--around-dialog)); max-width: none; line-height: 1.45 }
 .help h2 { font-size: 1.6rem; outline: none }
 .help ol { display: grid; gap: 8px; margin: 14px 0; padding-left: 1.4em }
 .help li { margin: 0 }
@@ -237,7 +250,7 @@ p, figure, dl, dd { margin: 0 }
 
 /* The studio. Its bench scrolls as one, unless there's room for the list beside the riverbank. */
 
-.game .studio { display: flex; flex-direction: column; width: min(74rem, 100vw - 24px); max-width: none; height: min(54rem, 100dvh - 24px); max-height: none; padding: 0; overflow: hidden; --edge: 12px }
+.game .studio { display: flex; flex-direction: column; width: min(74rem, 100vw - var(--around-dialog)); max-width: none; height: min(54rem, 100dvh - var(--around-dialog)); max-height: none; padding: 0; overflow: hidden; --edge: 12px }
 .studio > header { flex-wrap: nowrap; margin: 0; padding: 10px var(--edge); border-bottom: 1px solid var(--paper-shade) }
 .studio > header p { font-size: .9rem; line-height: 1.15; white-space: normal }
 .studio > header h2 { flex: none }
@@ -246,18 +259,29 @@ p, figure, dl, dd { margin: 0 }
 .bench { flex: 1; min-height: 0; margin: 0; overflow-y: auto }
 
 .riverbank { display: grid; grid-template-columns: repeat(auto-fit, minmax(235px, 1fr)); align-content: start; align-items: center; gap: 12px 20px; padding: var(--edge) }
-.perches { position: relative; max-width: clamp(210px, 116dvh - 160px, 340px); margin: 8px auto 0 }
+
+/* In a low window the perches shrink to fit, though not so far that their buttons are hard to hit. */
+.perches {
+  /* The drawing is 1.16 times as wide as it's high, as in studio.stet's frame. Taking 160px off its
+     width leaves 138px of height for the studio's header, the heading and the space around them. */
+  --width-that-fits: 116dvh - 160px;
+
+  position: relative;
+  max-width: clamp(210px, var(--width-that-fits), 340px);
+  margin: 8px auto 0;
+}
+
 .perches > svg { display: block; border-radius: var(--radius) }
 .perches > div { position: absolute; width: 20%; translate: -50% -50% }
-.perches .picker { border-radius: 50%; background: #fffdf4cc }
+.perches .picker { border-radius: 50%; background: color-mix(in srgb, var(--ivory) 80%, transparent) }
 
 .fliers { display: grid; gap: 8px }
-.fliers .pickers > :nth-child(-n + 2) .picker { border-color: #d9b23c; background: #ffeea0 }
+.fliers .pickers > :nth-child(-n + 2) .picker { border-color: var(--gilt); background: var(--glow) }
 .fliers .choices button { flex: 1; min-height: 40px; padding-inline: 6px; font-size: .9rem }
 
 .pickers { display: grid; grid-template-columns: repeat(7, minmax(0, 1fr)); gap: 3px; max-width: 380px; text-align: center }
 .pickers > div > small { display: block; width: min-content; margin: 2px auto 0; color: var(--faded-ink); font-size: .7rem; line-height: 1.1 }
-.picker { position: relative; display: grid; grid-template-columns: 100%; place-items: center; width: 100%; min-width: 0; height: auto; min-height: 0; aspect-ratio: 1; padding: 1px; border: 1px solid #c9b98f; background: #fffdf4; box-shadow: none }
+.picker { position: relative; display: grid; grid-template-columns: 100%; place-items: center; width: 100%; min-width: 0; height: auto; min-height: 0; aspect-ratio: 1; padding: 1px; border: 1px solid #c9b98f; background: var(--ivory); box-shadow: none }
 .picker:hover { border-color: var(--ink) }
 .picker::after { display: none }
 .picker svg { width: 100%; height: auto }
@@ -268,7 +292,7 @@ p, figure, dl, dd { margin: 0 }
 .filters { display: flex; flex-wrap: wrap; align-items: start; justify-content: space-between; gap: 8px 20px; padding: var(--edge) var(--edge) 0 }
 .filters h3 { width: 100% }
 .filters .row { min-height: 42px }
-.filters select { width: 7rem; height: 42px; background-color: #fffdf4 }
+.filters select { width: 7rem; height: 42px; background-color: var(--ivory) }
 .filters .pickers { flex: 1 1 270px; max-width: 330px }
 .filters .picker small { color: var(--faded-ink) }
 .summary { display: flex; align-items: center; justify-content: space-between; gap: 12px; margin: 8px var(--edge) 0; padding: 4px 0; border-top: 1px solid var(--paper-shade) }
@@ -276,7 +300,7 @@ p, figure, dl, dd { margin: 0 }
 .count { font: 600 1.05rem/1.3 var(--font-heading) }
 .shelves { container-type: inline-size; padding: 4px var(--edge) var(--edge) }
 .shelf { display: grid; grid-template-columns: repeat(3, minmax(0, 1fr)); gap: 8px; padding-bottom: 8px }
-.offer { gap: 2px; padding: 6px 4px 4px; border: 1px solid #dccda4; border-radius: var(--radius); background: #fffdf4; scroll-margin: 12px }
+.offer { gap: 2px; padding: 6px 4px 4px; border: 1px solid #dccda4; border-radius: var(--radius); background: var(--ivory); scroll-margin: 12px }
 .offer small { color: var(--faded-ink); font-weight: 600 }
 
 @container (min-width: 420px) {
@@ -287,9 +311,18 @@ p, figure, dl, dd { margin: 0 }
   .shelf { grid-template-columns: repeat(6, minmax(0, 1fr)) }
 }
 
-.game .pick { width: min(24rem, 100vw - 24px); padding: 16px }
+.game .pick { width: min(24rem, 100vw - var(--around-dialog)); padding: 16px }
 .pick form { display: grid; gap: 10px; margin: 0 }
-.pick form > svg { justify-self: center; width: clamp(85px, min(36dvh, 100dvh - 235px), 100%) }
+
+/* The sketch is a little wider than it's high, so a width that fits the height that's left is safe. */
+.pick form > svg {
+  /* The heading, the title's field, the buttons, and the space in and around the dialog. */
+  --other-height: 235px;
+
+  justify-self: center;
+  width: clamp(85px, min(36dvh, 100dvh - var(--other-height)), 100%);
+}
+
 .pick h2 { margin: 0; font-size: 1.4rem; text-align: center; overflow-wrap: anywhere }
 .pick h2 small { color: var(--faded-ink); font-size: 1rem; font-weight: 400; white-space: nowrap }
 
@@ -320,15 +353,19 @@ p, figure, dl, dd { margin: 0 }
 
 @media (max-height: 520px) {
   .game {
+    /* The notebook leaves this width for the buttons, and the picture leaves them this height. */
+    --controls-width: 400px;
+    --controls-height: 116px;
+
     grid-template:
       "stage masthead" auto
       "stage request" minmax(0, 1fr)
       "controls request" auto
-      "guide guide" auto / minmax(0, 1fr) clamp(210px, 100vw - 400px, 300px);
+      "guide guide" auto / minmax(0, 1fr) clamp(210px, 100vw - var(--controls-width), 300px);
     height: auto;
   }
 
-  .stage { min-height: calc(100svh - 116px) }
+  .stage { min-height: calc(100svh - var(--controls-height)) }
   .masthead h1 { font-size: .85rem }
   .request { align-content: start }
   .sketches svg { max-height: none }
@@ -339,8 +376,10 @@ p, figure, dl, dd { margin: 0 }
 /* In a low, wide window, a portrait has its words and buttons beside it. */
 
 @media (max-height: 520px) and (min-width: 560px) {
-  .game .portrait { display: grid; grid-template: 1fr auto 1fr / minmax(0, 1fr) 18rem; column-gap: 20px; width: min(40rem, 100vw - 24px); max-width: none }
-  .portrait > svg { grid-row: 1 / -1; align-self: safe center; width: clamp(160px, (100dvh - 100px) * 700 / 820, 100%) }
+  .game .portrait { display: grid; grid-template: 1fr auto 1fr / minmax(0, 1fr) 18rem; column-gap: 20px; width: min(40rem, 100vw - var(--around-dialog)); max-width: none }
+
+  /* Here the picture leaves room only for the space in and around the dialog. */
+  .portrait > svg { --other-height: 100px; grid-row: 1 / -1; align-self: safe center }
   .portrait .verdict { align-self: end; margin: 0 }
   .portrait .choices { align-self: start }
 }
@@ -377,7 +416,18 @@ p, figure, dl, dd { margin: 0 }
   .request > header, .advice { grid-column: 1 / -1 }
   .tally { flex-direction: column; justify-content: center; padding: 0 0 0 4px }
   .tally div { justify-content: space-between }
-  .stage { height: clamp(clamp(170px, 100svh - 365px, 280px), 100svh - 410px, 100vw) }
+
+  /* The picture is no taller than a square, and takes the height that's left. */
+  .stage {
+    /* The masthead, the request and the buttons. */
+    --other-height: 365px;
+    /* The top of the field guide shows too, but not if that would take the picture below 280px. */
+    --guide-glimpse: 45px;
+    --least-height: clamp(170px, 100svh - var(--other-height), 280px);
+
+    height: clamp(var(--least-height), 100svh - var(--other-height) - var(--guide-glimpse), 100vw);
+  }
+
   .controls { grid-template-columns: auto minmax(0, 1fr) auto; row-gap: 4px; padding: 6px 4px 10px }
   .status-line { padding-inline: 8px; font-size: .82rem }
   .blink { justify-self: center; max-width: 14rem; font-size: clamp(.9rem, 4.6vw, 1.1rem) }
