@@ -11,9 +11,11 @@ import ./play
 import ./portrait { Portrait }
 import ./saves
 
+// This doesn't change with another tab's blinks, so they don't have the portraits drawn again.
+live portraits = saves.album.portraits
+
 pub view AlbumDialog() {
   live listed = commissions()
-  live portraits = saves.album.portraits
   live numbers = @portraits.keys().filter_map(crown => crown.number())
   live wild = @numbers.filter(number => number > @listed.size).sorted()
   live stars = saves.album.stars()
@@ -51,7 +53,7 @@ pub view AlbumDialog() {
 
 // As with a numbered crown, a replay that's half made is taken up from its portrait.
 view StudioCrowns() {
-  live earned = saves.album.portraits.filter((crown, _) => crown is :studio(_))
+  live earned = @portraits.filter((crown, _) => crown is :studio(_))
   live begun = saves.album.studio_titles
 
   <section class="studio-crowns" aria-label="Studio crowns">
@@ -62,7 +64,7 @@ view StudioCrowns() {
     <div class="tiles">
       for crown, portrait in @earned { <Earned id={crown} portrait={portrait}/> }
       for design, title in @begun if not @earned.has(:studio(design)) {
-        <Begun design={design} title={title} blinks={saves.album.route(:studio(design)).size}/>
+        <Begun design={design} title={title}/>
       }
     </div>
   </section>
@@ -91,7 +93,9 @@ view Waiting(number: Int, commission: Commission) {
   </button>
 }
 
-view Begun(design: Design, title: Str, blinks: Size) {
+view Begun(design: Design, title: Str) {
+  live blinks = saves.album.route(:studio(design)).size
+
   <button
     class="tile waiting plain"
     aria-label="Play {title}, half made"
@@ -100,6 +104,6 @@ view Begun(design: Design, title: Str, blinks: Size) {
   >
     <CrownedHead crown={design.wanted} aria-hidden="true"/>
     <strong>{title}</strong>
-    <small>"Half made, {blinks.with_noun("blink", "blinks")}"</small>
+    <small>"Half made, {@blinks.with_noun("blink", "blinks")}"</small>
   </button>
 }
