@@ -51,6 +51,11 @@ pub fn Album.join(edit self, others: Map<CrownId, Portrait>) {
   claim every crown, own in old @portraits { @has_as_good(crown, own.blinks) }
   claim every crown, added in others { @has_as_good(crown, added.blinks) }
 
+  // A portrait is replaced only by a better score.
+  claim every crown, own in old @portraits {
+    @portraits.get(crown) is some(kept) and (kept == own or kept.blinks < own.blinks)
+  }
+
   // It makes up no portrait or score, and moves none to another crown.
   claim every crown: CrownId {
     @portraits.get(crown) == (old @portraits).get(crown)
