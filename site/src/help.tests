@@ -18,6 +18,16 @@ test "a held flock stays put, and steps round in either direction" {
   expect closest(tab) == "YW" and status(tab).starts_with("Blink, and")
 }
 
+test "the README's first crown goes as it says" {
+  tab = open_game("/?crown=1")
+  for control in ["Hold", "Next pair", "Next pair", "Next pair"] { tab.click(control) }
+  expect status(tab) == "The flock is holding still, with the Morpho and Julia closest."
+  tab.click("Blink")
+  wait(4s)
+  expect tab.texts(css("#portrait text")) == ["First Light", "★★★"]
+  expect tab.is_visible("Crowned in 1 blink. It can't be done in fewer.")
+}
+
 test "twins in the glow are called a pair" {
   tab = open_game("/?crown=3")
   tab.click("Hold")
