@@ -54,6 +54,13 @@ test "blinks that an earlier version saved can be added to, taken back or finish
   expect tally(tab)[1] == blinks
 }
 
+test "blinks that are taken back are saved with the old ones that they replace" {
+  tab = open_earlier_version("/?crown=3")
+  tab.click("Undo")
+  text = tab.stored(:unsent, "crown-of-butterflies.keepsake/3/blinks") else panic("it isn't saved")
+  expect text.contains(`"deed":{"blinked":[{"title":"Twins","route":[]},[3]]}`)
+}
+
 test "blinks still arrive from a tab that has an earlier version" {
   tab = open_earlier_version("/?crown=3")
   tab.click("Undo")
